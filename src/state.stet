@@ -1,0 +1,59 @@
+// The villages, which all connections share. A change runs on a draft, so if it fails or panics,
+// the state stays as it was and the other connections carry on.
+import shared_state { SharedState, Table, Visitor }
+import tasks
+import ./command { Name }
+import ./outbox { Outbox }
+import ./village { Village }
+
+const village_changed = tasks.Notify.new()
+
+pub shared port Shared = SharedState<State>
+
+// A village lasts only while someone is in it, so the limit on connections also limits this.
+pub type State { villages: Table<Text, Village> = Table() }
+
+fn State.visit_tables(edit self, edit visitor: Visitor) { @villages.visit(edit visitor) }
+
+pub fn new() -> SharedState<State> { shared_state.new(State {}, State.visit_tables) }
+
+// A connection's place in a village, which is given up however the connection ends.
+pub unique type Member { village: Name, name: Name } cleanup leave(village, name)
+
+pub fn join(village: Name, name: Name) -> Member {
+  shared_state.change(Shared, (state, tx) => {
+    state.villages.get_or_insert(village, Village.new()).join(name)
+    tx.wake_all(changes_to(village))
+  })
+
+  Member { village, name }
+}
+
+fn leave(village: Name, name: Name) {
+  shared_state.change(Shared, (state, tx) => {
+    state.villages.at_to_edit(village).leave(name)
+    if state.villages.at(village).is_empty() { state.villages.remove(village) }
+    tx.wake_all(changes_to(village))
+  })
+}
+
+// Sends a reply through the outbox, so that it stays in order with the village's news.
+pub fn Member.tell(self, message: Str) {
+  shared_state.change(
+    Shared,
+    (state, _) => state.villages.at_to_edit(@village).tell(@name, message),
+  )
+}
+
+pub fn Member.has_output(self) -> Bool {
+  shared_state.read(Shared, state => state.villages.at(@village).has_output(@name))
+}
+
+pub fn Member.take_outbox(self) -> Outbox {
+  shared_state.change(Shared, (state, _) => state.villages.at_to_edit(@village).take_outbox(@name))
+}
+
+// Wakes when there may be output for this member.
+pub fn Member.changes(self) -> tasks.Notify { changes_to(@village) }
+
+fn changes_to(village: Str) -> tasks.Notify { village_changed.derive_from_text(village) }

@@ -1,0 +1,89 @@
+// Handles one connection: it joins a village, and then reads commands and sends the news.
+import net
+import tasks
+import server/listener
+import ./command
+import ./outbox
+import ./state { Member }
+import ./village
+
+const max_line_size = 256
+const greeting = "Nets Over the Village. Type join VILLAGE NAME to play, or help."
+
+pub const options: listener.Options = listener.Options {
+  idle_timeout: 30m,  // A player may wait a long time for friends.
+  shutdown_timeout: 4s,
+  memory_per_connection: 3 * outbox.max_size,
+  limits: tasks.Limits { cpu: :per_slice(10s), memory: 2 << 20 },
+}
+
+pub fn handle_connection(edit connection: listener.Connection) {
+  connection.send("{greeting}\n")
+  if wait_for_join(edit connection) is some(member) { serve_member(edit connection, member) }
+}
+
+// Returns none if the client quits first.
+fn wait_for_join(edit connection: listener.Connection) -> Member? {
+  loop {
+    connection.mark_idle()
+    line = connection.read_line(max_line_size).utf8_lossy()
+    if line.is_blank() { continue }
+    parsed = command.parse(line) catch bad {
+      connection.send("{bad.advice}\n")
+      continue
+    }
+
+    match parsed {
+      :join(village_name, name) => {
+        return state.join(village_name, name) catch refusal {
+          connection.send("{explain(refusal)}\n")
+          continue
+        }
+      }
+      :help => connection.send("{command.help}\n")
+      :quit => return none
+    }
+  }
+}
+
+table explain(refusal: village.JoinRefusal) -> Str {
+  :name_taken   => "Someone in that village has that name. Pick another."
+  :village_full => "That village is full. Pick another."
+}
+
+fn serve_member(edit connection: listener.Connection, member: Member) {
+  loop {
+    output = member.take_outbox()
+    connection.send(output.text)
+    if output.is_last { return }
+
+    connection.mark_idle()
+    bytes = connection.read_line_or(max_line_size, member.changes(), () => member.has_output())
+      else continue
+    line = bytes.utf8_lossy()
+    if line.is_blank() { continue }
+    parsed = command.parse(line) catch bad {
+      member.tell(bad.advice)
+      continue
+    }
+
+    match parsed {
+      :join(_, _) => member.tell("You're already in a village.")
+      :help => member.tell(command.help)
+      :quit => return connection.send(member.take_outbox().text)
+    }
+  }
+}
+
+// The listener calls this whenever a connection ends, unless handle_connection returned normally.
+pub fn send_goodbye(socket: net.Conn, reason: listener.EndReason) {
+  farewell = match reason {
+    :full => "The server is full. Try again later.\n"
+    :draining => "The server is shutting down. Goodbye.\n"
+    :idle => "You've been silent too long. Goodbye.\n"
+    :too_long => "That line is too long. Goodbye.\n"
+    :stopped(_) | :closed | :aborted => return
+  }
+
+  _ = Net.write(socket, farewell)
+}
