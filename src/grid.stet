@@ -1,0 +1,52 @@
+// The village is a square grid of rooftops, named from A1 in the north-west to J10.
+
+pub const side = 10
+
+pub type Coordinate = Int where 0 <= it < side
+pub data Square { column: Coordinate, row: Coordinate }
+
+// A rectangle of squares, which includes its edges.
+pub data Area { left: Coordinate, right: Coordinate, top: Coordinate, bottom: Coordinate }
+  where left <= right and top <= bottom
+
+// Row by row, from the north.
+pub fn all_squares() -> List<Square> {
+  List.filled_by(side * side, i => Square { column: i % side, row: i / side })
+}
+
+pub fn column_name(column: Coordinate) -> Text { "{Char(u8(Int('A') + column))}" }
+
+pub fn row_name(row: Coordinate) -> Text { "{row + 1}" }
+
+pub fn Square.name(self) -> Text { column_name(@column) + row_name(@row) }
+
+pub fn parse_square(word: Str) -> Square? {
+  all_squares().first_where(square => square.name().equals_no_case_ascii(word))
+}
+
+// Any two opposite corners will do, in either order.
+pub fn Area.between(a: Square, b: Square) -> Area {
+  Area {
+    left: min(a.column, b.column),
+    right: max(a.column, b.column),
+    top: min(a.row, b.row),
+    bottom: max(a.row, b.row),
+  }
+}
+
+pub fn Area.name(self) -> Text {
+  "{Square { column: @left, row: @top }.name()}-{Square { column: @right, row: @bottom }.name()}"
+}
+
+pub fn Area.square_count(self) -> Int { (@right - @left + 1) * (@bottom - @top + 1) }
+
+pub fn Area.covers(self, square: Square) -> Bool {
+  @left <= square.column <= @right and @top <= square.row <= @bottom
+}
+
+pub fn Area.overlaps(self, other: Area) -> Bool {
+  claim result == any square: Square { @covers(square) and other.covers(square) }
+
+  corner = Square { column: max(@left, other.left), row: max(@top, other.top) }
+  @covers(corner) and other.covers(corner)
+}
