@@ -1,0 +1,83 @@
+// What happens when the fish fall on the nets.
+import ./command { Name }
+import ./fish { Fish }
+import ./nets { Net, Rigging }
+
+// `load` is every fish that reached the net and didn't slip through. A torn net dumped them all.
+pub data Haul { net: Net, load: List<Fish>, is_torn: Bool }
+
+// There's a haul for each net, from the highest down.
+pub data Aftermath { hauls: List<Haul>, ground: List<Fish> }
+
+spec fn keeps(haul: Haul, falling: Fish) -> Bool { not haul.is_torn and haul.net.can_stop(falling) }
+
+// No intact net above this height can stop the fish. The ground is at 0.
+spec fn falls_to(hauls: [Haul], height: Int, falling: Fish) -> Bool {
+  every haul in hauls { haul.net.height <= height or not keeps(haul, falling) }
+}
+
+spec fn caught_by(net: Net, hauls: [Haul], shower: [Fish]) -> [Fish] {
+  shower.filter(one => net.can_stop(one) and falls_to(hauls, net.height, one))
+}
+
+spec fn count_in_nets(hauls: [Haul], one: Fish) -> Int {
+  hauls.sum(haul => if haul.is_torn { 0 } else { haul.load.count_of(one) })
+}
+
+pub fn fall(shower: [Fish], rigging: Rigging) -> Aftermath {
+  claim result.hauls.map(haul => haul.net) == rigging.nets
+
+  // Every fish ends in exactly one net or on the ground.
+  claim every one: Fish {
+    count_in_nets(result.hauls, one) + result.ground.count_of(one) == shower.count_of(one)
+  }
+
+  // A fish stops at the highest intact net beneath it whose mesh is fine enough.
+  claim every haul in result.hauls { haul.load == caught_by(haul.net, result.hauls, shower) }
+  claim result.ground == shower.filter(one => falls_to(result.hauls, 0, one))
+
+  // A net tears when its load exceeds its strength, and only then.
+  claim every haul in result.hauls {
+    haul.is_torn == (haul.load.sum(one => one.species.kilograms) > haul.net.mesh.strength)
+  }
+
+  var hauls = List<Haul>(), falling = copy shower
+  for at, net in rigging.nets {
+    invariant hauls.size == at and every i, haul in hauls { haul.net == rigging.nets[i] }
+    invariant falling == shower.filter(one => falls_to(hauls, 0, one))
+    invariant every haul in hauls { haul.load == caught_by(haul.net, hauls, shower) }
+
+    load = falling.filter(one => net.can_stop(one))
+    is_torn = fish.weight(load) > net.mesh.strength
+    if not is_torn { falling.retain(one => not net.can_stop(one)) }
+    haul = Haul { net, load, is_torn }
+    proof add_lowest(hauls, haul, shower)
+    hauls.push(haul)
+  }
+
+  Aftermath { hauls, ground: falling }
+}
+
+// A net that hangs no higher than the others gets what they left, and takes nothing from them.
+proof fn add_lowest(hauls: [Haul], lowest: Haul, shower: [Fish]) {
+  require every haul in hauls {
+    haul.net.height >= lowest.net.height and not haul.net.tangles_with(lowest.net)
+  }
+
+  spec extended = hauls + [lowest]
+  spec left = shower.filter(one => falls_to(hauls, 0, one))
+  claim every haul in hauls {
+    caught_by(haul.net, extended, shower) == caught_by(haul.net, hauls, shower)
+  }
+
+  claim caught_by(lowest.net, extended, shower) == left.filter(one => lowest.net.can_stop(one))
+  claim shower.filter(one => falls_to(extended, 0, one))
+    == left.filter(one => not keeps(lowest, one))
+}
+
+// The kilograms in a player's intact nets.
+pub fn Aftermath.score(self, player: Name) -> Int {
+  @hauls
+    .filter(haul => haul.net.owner == player and not haul.is_torn)
+    .sum(haul => fish.weight(haul.load))
+}
