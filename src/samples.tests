@@ -3,6 +3,7 @@ import ./command { Name }
 import ./fish { Fish, Species }
 import ./grid { Area, Square }
 import ./nets { Height, Mesh, Net, Rigging }
+import ./roofs { Roofs }
 
 pub fn square(name: Str) -> Square { grid.parse_square(name) else panic("not a square") }
 
@@ -24,4 +25,9 @@ pub fn rigging(all_nets: [Net]) -> Rigging {
 
 pub fn shoal(count: Size, species: Species, over: Str) -> List<Fish> {
   List.filled(count, Fish { species, square: square(over) })
+}
+
+// The poles are 1 high in row 1, 2 in row 2, and so on up to 6 in row 6 and beyond.
+pub fn terraces() -> Roofs {
+  Roofs { poles: grid.all_squares().map(one => min(one.row + 1, 6)) }
 }

@@ -1,0 +1,122 @@
+// One waterspout's game: whose turn it is, which nets may be strung, and who may know what.
+import random
+import ./command { Name }
+import ./grid { Area, Square }
+import ./nets { Height, Mesh, Net, Rigging }
+import ./rain { Aftermath }
+import ./roofs { Roofs }
+import ./spout { Clue, Spout }
+
+pub const turns_each = 3
+
+// A net that a player asks for. With no height, it hangs as high as its poles allow.
+pub data Plan { from: Square, to: Square, mesh: Mesh, height: Height? = none }
+
+pub type Refusal =
+  | not_your_turn
+  | one_rooftop
+  | too_large(mesh: Mesh, square_count: Int)
+  | too_high(shorter_pole: Height)
+  | tangled(other: Net)
+
+data Seat { name: Name, clue: Clue, has_left: Bool = false }
+
+// The spout and the seats are private, so the only ways to a secret are `clue_for` and `burst`.
+pub type Game {
+  pub readonly roofs: Roofs,
+  pub readonly rigging: Rigging = Rigging.new(),
+  pub readonly turns_taken: Size = 0,
+  spout: Spout,
+  seats: List<Seat>,
+}
+  // Everyone's clue is true.
+  claim every seat in @seats { seat.clue.allows(@spout.eye) }
+
+// Players take turns in the order given. The roofs are drawn from a generator of their own, since
+// everyone sees them.
+pub fn Game.new(players: [Name], take roofs: Roofs, secret_seed: i128) -> Game {
+  var rng = random.new(secret_seed)
+  brewed = spout.brew(edit rng)
+  clues = spout.deal_clues(brewed.eye, players.size, edit rng)
+  seats = List.filled_by(players.size, i => Seat { name: players[i], clue: clues[i] })
+  Game { roofs, spout: brewed, seats }
+}
+
+pub fn Game.players(self) -> List<Name> { @seats.map(seat => seat.name) }
+
+// Someone who takes the name of a player who left doesn't get that player's clue.
+pub fn Game.clue_for(self, name: Name) -> Clue? {
+  claim if result is some(clue) { clue.allows(@spout.eye) }
+
+  @seats.first_where(seat => seat.name == name and not seat.has_left)?.clue
+}
+
+pub fn Game.is_over(self) -> Bool { @turns_taken >= turns_each * @seats.size }
+
+pub fn Game.player_to_move(self) -> Name? {
+  if @is_over() { none } else { @seat_to_move().name }
+}
+
+// Which of their own turns the player to move is on, counting from 1.
+pub fn Game.round(self) -> Int { @turns_taken / @seats.size + 1 }
+
+pub fn Game.string(edit self, name: Name, plan: Plan) -> Net {
+  claim if fails { identical(self, old self) }
+  claim if succeeds {
+    (old self).player_to_move() == name
+      and result.owner == name
+      and result.area == Area.between(plan.from, plan.to)
+      and result.area.square_count() <= result.mesh.max_squares
+      and result.height <= min(@roofs.pole(plan.from), @roofs.pole(plan.to))
+      and is_permutation(@rigging.nets, old @rigging.nets + [result])
+  }
+
+  if @player_to_move() != name { fail Refusal.not_your_turn }
+  if plan.from == plan.to { fail Refusal.one_rooftop }
+
+  area = Area.between(plan.from, plan.to)
+  if area.square_count() > plan.mesh.max_squares {
+    fail Refusal.too_large(plan.mesh, area.square_count())
+  }
+
+  shorter_pole = min(@roofs.pole(plan.from), @roofs.pole(plan.to))
+  height = plan.height else shorter_pole
+  if height > shorter_pole { fail Refusal.too_high(shorter_pole) }
+
+  net = Net { number: @rigging.nets.size + 1, owner: name, area, height, mesh: plan.mesh }
+  @rigging.string(net) catch tangle { fail Refusal.tangled(tangle.other) }
+  @end_turn()
+  net
+}
+
+pub fn Game.pass(edit self, name: Name) {
+  if @player_to_move() != name { fail Refusal.not_your_turn }
+  @end_turn()
+}
+
+// The player's nets stay up, and their remaining turns are skipped.
+pub fn Game.leave(edit self, name: Name) {
+  for edit seat in @seats {
+    if seat.name == name { seat.has_left = true }
+  }
+
+  @skip_empty_seats()
+}
+
+// Reveals the spout and drops its fish, once the last turn has been taken.
+pub fn Game.burst(self) -> (Spout, Aftermath)? {
+  claim (result is none) == (@player_to_move() is not none)
+
+  if @is_over() { (@spout, rain.fall(@spout.shower, @rigging)) } else { none }
+}
+
+fn Game.seat_to_move(self) -> read Seat { @seats[@turns_taken % @seats.size] }
+
+fn Game.end_turn(edit self) {
+  @turns_taken += 1
+  @skip_empty_seats()
+}
+
+fn Game.skip_empty_seats(edit self) {
+  while not @is_over() and @seat_to_move().has_left { @turns_taken += 1 }
+}
