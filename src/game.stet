@@ -1,7 +1,7 @@
 // One waterspout's game: whose turn it is, which nets may be strung, and who may know what.
 import random
-import ./command { Name }
 import ./grid { Area, Square }
+import ./names { Name }
 import ./nets { Height, Mesh, Net, Rigging }
 import ./rain { Aftermath }
 import ./roofs { Roofs }

@@ -1,7 +1,7 @@
 // Nets, and the rigging that they make together.
-import ./command { Name }
 import ./fish { Fish }
 import ./grid { Area }
+import ./names { Name }
 
 pub const max_height = 6
 

@@ -1,6 +1,6 @@
 // What happens when the fish fall on the nets.
-import ./command { Name }
 import ./fish { Fish }
+import ./names { Name }
 import ./nets { Net, Rigging }
 
 // `load` is every fish that reached the net and didn't slip through. A torn net dumped them all.

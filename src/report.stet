@@ -1,7 +1,7 @@
 // Tells the story of a storm: each net from the top down, each collapse, and who won.
 import ./chart
-import ./command { Name }
 import ./fish { Fish, Species }
+import ./names { Name }
 import ./nets { Net }
 import ./rain { Aftermath, Haul }
 

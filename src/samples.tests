@@ -1,7 +1,7 @@
 // Short ways for tests to write squares, nets and fish.
-import ./command { Name }
 import ./fish { Fish, Species }
 import ./grid { Area, Square }
+import ./names { Name }
 import ./nets { Height, Mesh, Net, Rigging }
 import ./roofs { Roofs }
 

@@ -2,7 +2,7 @@
 // the state stays as it was and the other connections carry on.
 import shared_state { SharedState, Table, Visitor }
 import tasks
-import ./command { Name }
+import ./names { Name }
 import ./outbox { Outbox }
 import ./village { Village }
 

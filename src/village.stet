@@ -1,5 +1,5 @@
 // The people in one village, and what each of them is told.
-import ./command { Name }
+import ./names { Name }
 import ./outbox { Outbox }
 
 pub const max_villagers = 4
@@ -19,7 +19,7 @@ pub fn Village.join(edit self, name: Name) {
   if @villagers.size >= max_villagers { fail JoinRefusal.village_full }
   @tell_everyone("{name} arrives.")
   @villagers.push(Villager { name })
-  @tell(name, "Welcome, {name}. In the village: {@names().join(", ")}.")
+  @tell(name, "Welcome, {name}. In the village: {@roll().join(", ")}.")
 }
 
 pub fn Village.leave(edit self, name: Name) {
@@ -39,7 +39,7 @@ fn Village.tell_everyone(edit self, message: Str) {
   for edit villager in @villagers { villager.outbox.add(message) }
 }
 
-fn Village.names(self) -> List<Name> { @villagers.map(villager => villager.name) }
+fn Village.roll(self) -> List<Name> { @villagers.map(villager => villager.name) }
 
 fn Village.villager(self, name: Name) -> edit Villager {
   @villagers.first_where(villager => villager.name == name)
