@@ -1,15 +1,25 @@
 // Turns a client's line into a command.
+import ./game { Plan }
+import ./grid { Square }
 import ./names { Name, max_name_size }
+import ./nets { Height, Mesh }
 
-pub type Command = join(village: Name, name: Name) | help | quit
+pub type Command = join(village: Name, name: Name) | act(Action) | help | quit
+
+// What only someone in a village can do.
+pub type Action = start | string(Plan) | pass | look
 
 pub data BadCommand { advice: Text }
 
 pub const help = """
   Commands:
-    join VILLAGE NAME   enter a village, or found it
-    help                show these commands
-    quit                leave
+    join VILLAGE NAME            enter a village, or found it
+    start                        begin a game with everyone in the village
+    net ROOF ROOF MESH [HEIGHT]  string a net by opposite corners: net C3 F6 wide
+    pass                         give up this turn
+    look                         show the map, your clue and whose turn it is
+    help                         show these commands
+    quit                         leave
   """
 
 pub fn parse(line: Str) -> Command {
@@ -17,6 +27,14 @@ pub fn parse(line: Str) -> Command {
   match lower_case.words().list() {
     ["join", village, name] => :join(parse_name(village), parse_name(name))
     ["join", ..] => fail BadCommand { advice: "Write it like this: join cove ann" }
+    ["start"] => :act(:start)
+    ["net", from, to, mesh] => :act(:string(parse_plan(from, to, mesh)))
+    ["net", from, to, mesh, height] => {
+      :act(:string(Plan { ..parse_plan(from, to, mesh), height: parse_height(height) }))
+    }
+    ["net", ..] => fail BadCommand { advice: "Write it like this: net C3 F6 wide" }
+    ["pass"] => :act(:pass)
+    ["look"] => :act(:look)
     ["help"] => :help
     ["quit"] => :quit
     else => fail BadCommand { advice: "That isn't a command. Type help to see them." }
@@ -26,4 +44,21 @@ pub fn parse(line: Str) -> Command {
 fn parse_name(word: Str) -> Name {
   Name.of(word)
     else fail BadCommand { advice: "A name has 1 to {max_name_size} letters or digits." }
+}
+
+fn parse_plan(from: Str, to: Str, mesh: Str) -> Plan {
+  Plan { from: parse_roof(from), to: parse_roof(to), mesh: parse_mesh(mesh) }
+}
+
+fn parse_roof(word: Str) -> Square {
+  grid.parse_square(word) else fail BadCommand { advice: "The rooftops run from A1 to J10." }
+}
+
+fn parse_mesh(word: Str) -> Mesh {
+  Mesh.from_name(word) else fail BadCommand { advice: "The mesh is wide or small." }
+}
+
+fn parse_height(word: Str) -> Height {
+  if word.to_int() is some(number) and Height.of(number) is some(height) { return height }
+  fail BadCommand { advice: "A height is a number from 1 to {nets.max_height}." }
 }

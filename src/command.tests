@@ -1,3 +1,5 @@
+import ./samples { square }
+
 expect parse("  JOIN  Cove Ann2 ") == :join("cove", "ann2")
 expect parse("join cove abcdefghijklmnop") == :join("cove", "abcdefghijklmnop")
 
@@ -10,4 +12,20 @@ test "a name is short, and can't hold punctuation or control characters" {
 
 test "any line is read or refused, without a panic" (line: Text) {
   _ = parse(line) catch _ { :help }
+}
+
+test "a net's height is optional" {
+  plan = Plan { from: square("C3"), to: square("F10"), mesh: :wide }
+  expect parse("net c3 F10 Wide") == :act(:string(plan))
+  expect parse("net c3 F10 wide 6") == :act(:string(Plan { ..plan, height: 6 }))
+}
+
+test "each part of a net has its own advice" {
+  expect parse("net c3 f6") fails BadCommand { advice: "Write it like this: net C3 F6 wide" }
+  expect parse("net c3 k6 wide") fails BadCommand { advice: "The rooftops run from A1 to J10." }
+  expect parse("net c3 f6 silk") fails BadCommand { advice: "The mesh is wide or small." }
+  height = each("0", "7", "-1", "high", "99999999999999999999")
+  expect parse("net c3 f6 wide {height}") fails BadCommand {
+    advice: "A height is a number from 1 to 6.",
+  }
 }

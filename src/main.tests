@@ -4,6 +4,7 @@ import tasks
 import server/scenarios { checkpoint, close, send_sigterm, wait, write_bytes }
 
 const greeting = "Nets Over the Village. Type join VILLAGE NAME to play, or help.\n"
+const clear_sky = "The sky is clear. Type start when everyone is here.\n"
 
 fn with_server(scenario: fn()) {
   scenarios.run(main, settings: ["--listen", "127.0.0.1:8090"], scenario)
@@ -25,9 +26,11 @@ fn gather(names: [Str]) {
 test "villagers hear of each other, and other villages don't" with scenarios {
   with_server(() => {
     expect receive("ann") == greeting
-    expect send("ann", "join cove ann\r\n") == "Welcome, ann. In the village: ann.\n"
-    expect send("cy", "join bay ann\n") == "{greeting}Welcome, ann. In the village: ann.\n"
-    expect send("bob", "join cove bob\n") == "{greeting}Welcome, bob. In the village: ann, bob.\n"
+    expect send("ann", "join cove ann\r\n") == "Welcome, ann. In the village: ann.\n{clear_sky}"
+    expect send("cy", "join bay ann\n")
+      == "{greeting}Welcome, ann. In the village: ann.\n{clear_sky}"
+    expect send("bob", "join cove bob\n")
+      == "{greeting}Welcome, bob. In the village: ann, bob.\n{clear_sky}"
     expect receive("ann") == "bob arrives.\n"
 
     expect write_bytes("bob", "quit\n", 1s).is_closed()
@@ -41,6 +44,7 @@ test "a mistake is explained, and the connection stays open" with scenarios {
     advice = "That isn't a command. Type help to see them.\n"
     expect send("ann", "dance\n\n") == greeting + advice
     expect send("ann", "help\n").contains("join VILLAGE NAME")
+    expect send("ann", "start\n") == "Join a village first, like this: join cove ann\n"
     gather(["ann"])
     expect send("ann", "dance\n\njoin bay ann\n") == "{advice}You're already in a village.\n"
   })
@@ -52,7 +56,8 @@ test "a name is free again once its connection drops" with scenarios {
     expect send("other", "join cove ann\n").ends_with("has that name. Pick another.\n")
     close("ann")
     expect receive("bob") == "ann leaves.\n"
-    expect send("other", "join cove ann\n") == "Welcome, ann. In the village: bob, ann.\n"
+    expect send("other", "join cove ann\n")
+      == "Welcome, ann. In the village: bob, ann.\n{clear_sky}"
   })
 }
 
@@ -62,6 +67,68 @@ test "when three ask for the last place at once, one gets it" with scenarios {
     replies = simulate(only: [], () => tasks.map_index(3, i => send("p{i}", "join cove p{i}\n")))
     expect replies.count(reply => reply.contains("Welcome")) == 1
     expect replies.count(reply => reply.contains("That village is full.")) == 2
+  })
+}
+
+// Starts a game for ann and bob, and returns them in their order of play.
+fn start_game() -> (Text, Text) {
+  gather(["ann", "bob"])
+  is_ann_first = send("ann", "start\n").contains("Your turn (1 of 3)")
+  expect receive("bob").contains("Your turn (1 of 3)") != is_ann_first
+  if is_ann_first { ("ann", "bob") } else { ("bob", "ann") }
+}
+
+test "two players take their turns, get the same report, and play again" with scenarios {
+  with_server(() => {
+    (first, second) = start_game()
+    expect send(first, "net c3 f7 wide 1\n")
+      == "Up goes net 1 ({first}, wide, C3-F7, height 1).\nIt's {second}'s turn (1 of 3).\n"
+    expect send(first, "pass\n") == "It isn't your turn.\n"
+    for name in [second, first, second, first] {
+      _ = receive(name)
+      expect send(name, "pass\n").starts_with("{name} passes.\n")
+    }
+
+    expect receive(second).contains("Your turn (3 of 3)")
+    ending = send(second, "pass\n")
+    expect ending.starts_with("{second} passes.\nThe waterspout bursts over ")
+    expect ending.contains("net 1 ({first}, wide, C3-F7, height 1) takes ")
+    expect receive(first) == ending
+    expect send(first, "start\n").starts_with("A waterspout is coming!")
+  })
+}
+
+test "when everyone starts at once, there's one game" with scenarios {
+  with_server(() => {
+    players: List<Str> = ["ann", "bob", "cy"]
+    gather(players)
+    replies = simulate(only: [], () => tasks.map(players, name => send(name, "start\n")))
+    heard = List.filled_by(3, i => replies[i] + receive(players[i]))
+    expect heard.all(text => text.count("A waterspout is coming!") == 1)
+    expect heard.count(text => text.contains("A game is already under way.")) == 2
+  })
+}
+
+test "when both players want the same spot at once, the one whose turn it is gets it"
+    with scenarios {
+  with_server(() => {
+    (first, second) = start_game()
+    _ = simulate(
+      only: [],
+      () => tasks.map([first, second], name => send(name, "net c3 d4 small 1\n")),
+    )
+    _ = receive(second)
+    seen = send(second, "look\n")
+    expect seen.contains("net 1 ({first}, small, C3-D4, height 1)") and not seen.contains("net 2")
+    expect seen.contains("Your turn (1 of 3)")
+  })
+}
+
+test "a dropped connection hands the turn on" with scenarios {
+  with_server(() => {
+    (first, second) = start_game()
+    close(first)
+    expect receive(second).contains("Your turn (1 of 3)")
   })
 }
 

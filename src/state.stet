@@ -2,6 +2,7 @@
 // the state stays as it was and the other connections carry on.
 import shared_state { SharedState, Table, Visitor }
 import tasks
+import ./command { Action }
 import ./names { Name }
 import ./outbox { Outbox }
 import ./village { Village }
@@ -34,6 +35,13 @@ fn leave(village: Name, name: Name) {
     state.villages.at_to_edit(village).leave(name)
     if state.villages.at(village).is_empty() { state.villages.remove(village) }
     tx.wake_all(changes_to(village))
+  })
+}
+
+pub fn Member.act(self, action: Action) {
+  shared_state.change(Shared, (state, tx) => {
+    state.villages.at_to_edit(@village).act(@name, action)
+    tx.wake_all(changes_to(@village))
   })
 }
 

@@ -40,6 +40,7 @@ fn wait_for_join(edit connection: listener.Connection) -> Member? {
           continue
         }
       }
+      :act(_) => connection.send("Join a village first, like this: join cove ann\n")
       :help => connection.send("{command.help}\n")
       :quit => return none
     }
@@ -69,6 +70,7 @@ fn serve_member(edit connection: listener.Connection, member: Member) {
 
     match parsed {
       :join(_, _) => member.tell("You're already in a village.")
+      :act(action) => member.act(action)
       :help => member.tell(command.help)
       :quit => return connection.send(member.take_outbox().text)
     }

@@ -1,12 +1,21 @@
-// The people in one village, and what each of them is told.
+// The people in one village, the game that they're playing, and what each of them is told.
+import random
+import ./chart
+import ./command { Action }
+import ./game { Game, Plan, Refusal }
 import ./names { Name }
 import ./outbox { Outbox }
+import ./report
+import ./roofs
 
 pub const max_villagers = 4
 
+const no_game = "The sky is clear. Type start when everyone is here."
+
 data Villager { name: Name, outbox: Outbox = Outbox.new() }
 
-pub type Village { villagers: List<Villager> = [] }
+// A game is dropped as soon as it's over, so one that's here always has a player to move.
+pub type Village { villagers: List<Villager> = [], game: Game? = none }
 
 pub type JoinRefusal = name_taken | village_full
 
@@ -20,11 +29,29 @@ pub fn Village.join(edit self, name: Name) {
   @tell_everyone("{name} arrives.")
   @villagers.push(Villager { name })
   @tell(name, "Welcome, {name}. In the village: {@roll().join(", ")}.")
+  @tell(
+    name,
+    if @game is none { no_game } else { "A game is under way. You can watch, and play the next." },
+  )
 }
 
 pub fn Village.leave(edit self, name: Name) {
   @villagers.retain(villager => villager.name != name)
   @tell_everyone("{name} leaves.")
+
+  edit playing = @game else return
+  was_to_move = playing.player_to_move() == name
+  playing.leave(name)
+  if was_to_move { @begin_turn() }
+}
+
+pub fn Village.act(edit self, name: Name, action: Action) {
+  match action {
+    :start => @start(name)
+    :string(plan) => @string(name, plan)
+    :pass => @pass(name)
+    :look => @look(name)
+  }
 }
 
 pub fn Village.has_output(self, name: Name) -> Bool { @villager(name).outbox.text != "" }
@@ -35,6 +62,64 @@ pub fn Village.take_outbox(edit self, name: Name) -> Outbox {
 
 pub fn Village.tell(edit self, name: Name, message: Str) { @villager(name).outbox.add(message) }
 
+fn Village.start(edit self, name: Name) {
+  if @game is not none { return @tell(name, "A game is already under way.") }
+
+  var rng = random.new(fresh_seed()), players = @roll()
+  rng.shuffle(edit players)
+  @begin_game(Game.new(players, roofs.raise(edit rng), fresh_seed()))
+}
+
+fn fresh_seed() -> Int { Random.below(Int.max_value()) }
+
+fn Village.begin_game(edit self, take fresh: Game) {
+  @tell_everyone("A waterspout is coming! Order of play: {fresh.players().join(", ")}.")
+  for name in @roll() {
+    // The first player gets theirs with their turn.
+    if fresh.player_to_move() != name { @tell(name, view(fresh, name)) }
+  }
+
+  @game = fresh
+  @begin_turn()
+}
+
+fn Village.string(edit self, name: Name, plan: Plan) {
+  edit playing = @game else return @tell(name, no_game)
+  net = playing.string(name, plan) catch refusal { return @tell(name, explain(refusal)) }
+  @tell_everyone("Up goes {chart.describe(net)}.")
+  @begin_turn()
+}
+
+fn Village.pass(edit self, name: Name) {
+  edit playing = @game else return @tell(name, no_game)
+  playing.pass(name) catch refusal { return @tell(name, explain(refusal)) }
+  @tell_everyone("{name} passes.")
+  @begin_turn()
+}
+
+fn Village.look(edit self, name: Name) {
+  playing = @game else return @tell(name, "In the village: {@roll().join(", ")}.\n{no_game}")
+  @tell(name, "{view(playing, name)}\n{whose_turn(playing, name)}")
+}
+
+// Tells everyone whose turn it is now, or ends the game if there are no turns left.
+fn Village.begin_turn(edit self) {
+  playing = @game else panic("a turn is part of a game")
+  if playing.burst() is some((spout, after)) {
+    @tell_everyone("The waterspout bursts over {spout.eye.name()}, and it rains fish!")
+    @tell_everyone(chart.after_the_storm(spout.shower, playing.rigging))
+    @tell_everyone(report.story(after, playing.players()))
+    @tell_everyone("Type start to play again.")
+    @game = none
+    return
+  }
+
+  for name in @roll() {
+    if playing.player_to_move() == name { @tell(name, view(playing, name)) }
+    @tell(name, whose_turn(playing, name))
+  }
+}
+
 fn Village.tell_everyone(edit self, message: Str) {
   for edit villager in @villagers { villager.outbox.add(message) }
 }
@@ -44,4 +129,35 @@ fn Village.roll(self) -> List<Name> { @villagers.map(villager => villager.name) 
 fn Village.villager(self, name: Name) -> edit Villager {
   @villagers.first_where(villager => villager.name == name)
     else panic("a villager stays until their connection ends")
+}
+
+// The map as this villager may see it, with their clue if they have one.
+fn view(playing: Game, name: Name) -> Text {
+  clue = playing.clue_for(name)
+  map = chart.before_the_storm(playing.roofs, playing.rigging, clue)
+  known = clue else return map
+  suspects = known.suspects().map(square => square.name()).join(" ")
+  "{map}\nYour clue: {known.bearing.omen}.\nThe spout will burst over one of {suspects}."
+}
+
+fn whose_turn(playing: Game, listener: Name) -> Text {
+  mover = playing.player_to_move() else panic("a finished game is dropped")
+  progress = "{playing.round()} of {game.turns_each}"
+  if mover == listener {
+    "Your turn ({progress}). Type net ROOF ROOF wide|small [HEIGHT], or pass."
+  } else {
+    "It's {mover}'s turn ({progress})."
+  }
+}
+
+fn explain(refusal: Refusal) -> Text {
+  match refusal {
+    :not_your_turn => "It isn't your turn."
+    :one_rooftop => "A net needs two different rooftops."
+    :too_large(mesh, square_count) => {
+      "That's {square_count} squares, and a {mesh.name} net covers at most {mesh.max_squares}."
+    }
+    :too_high(shorter_pole) => "The shorter of those poles is only {shorter_pole} high."
+    :tangled(other) => "That would tangle with {chart.describe(other)}."
+  }
 }
