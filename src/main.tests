@@ -132,6 +132,44 @@ test "a dropped connection hands the turn on" with scenarios {
   })
 }
 
+test "a player has two minutes, which looking and mistakes don't extend" with scenarios {
+  with_server(() => {
+    (first, second) = start_game()
+    wait(110s)
+    expect send(first, "look\nnet a1 a1 wide\n").ends_with("A net needs two different rooftops.\n")
+    wait(10s)
+    expect receive(first)
+      == "{first} is out of time.\n{first} passes.\nIt's {second}'s turn (1 of 3).\n"
+
+    wait(110s)
+    expect send(second, "pass\n").contains("Your turn (1 of 3)")
+    wait(110s)
+    expect not receive(first).contains("out of time")
+  })
+}
+
+test "a game that nobody plays ends by itself, and then the clock stops" with scenarios {
+  with_server(() => {
+    (first, _) = start_game()
+    wait(20m)
+    heard = receive(first)
+    expect heard.count("is out of time") == 6
+    expect heard.ends_with("The gulls win.\nType start to play again.\n")
+  })
+}
+
+test "a player who stops reading doesn't hold up the others" with scenarios {
+  with_server(() => {
+    (first, second) = start_game()
+
+    // The first player asks for far more maps than a socket holds, and reads none of them.
+    _ = write_bytes(first, "look\n".repeat(500), 0s)
+    wait(121s)
+    expect receive(second).starts_with("{first} leaves.\n")
+    expect send(second, "look\n").contains("Your turn (1 of 3)")
+  })
+}
+
 test "an endless line or a long silence ends the connection" with scenarios {
   with_server(() => {
     gather(["ann", "bob"])

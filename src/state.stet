@@ -64,4 +64,27 @@ pub fn Member.take_outbox(self) -> Outbox {
 // Wakes when there may be output for this member.
 pub fn Member.changes(self) -> tasks.Notify { changes_to(@village) }
 
+// Runs until the server stops. A player's own connection can't do this, since it may be stuck
+// writing to a client that has stopped reading.
+pub fn end_overdue_turns() {
+  while tasks.sleep(1s) is :woke {
+    overdue = shared_state.read(
+      Shared,
+      state => state.villages.keys_where((_, place) => place.is_turn_overdue()),
+    )
+    for village in overdue {
+      tasks.isolated(() => pass_if_overdue(village)) catch why {
+        Log.line("couldn't end a turn in {village}: {why}")
+      }
+    }
+  }
+}
+
+fn pass_if_overdue(village: Str) {
+  shared_state.change(Shared, (state, tx) => {
+    if edit state.villages.get_to_edit(village) is some(place) { place.pass_if_overdue() }
+    tx.wake_all(changes_to(village))
+  })
+}
+
 fn changes_to(village: Str) -> tasks.Notify { village_changed.derive_from_text(village) }

@@ -9,13 +9,18 @@ import ./report
 import ./roofs
 
 pub const max_villagers = 4
+pub const turn_time = 2m
 
 const no_game = "The sky is clear. Type start when everyone is here."
 
 data Villager { name: Name, outbox: Outbox = Outbox.new() }
 
 // A game is dropped as soon as it's over, so one that's here always has a player to move.
-pub type Village { villagers: List<Villager> = [], game: Game? = none }
+pub type Village {
+  villagers: List<Villager> = [],
+  game: Game? = none,
+  turn_ends: MonotonicTime? = none,
+}
 
 pub type JoinRefusal = name_taken | village_full
 
@@ -52,6 +57,17 @@ pub fn Village.act(edit self, name: Name, action: Action) {
     :pass => @pass(name)
     :look => @look(name)
   }
+}
+
+pub fn Village.is_turn_overdue(self) -> Bool {
+  @turn_ends is some(deadline) and Clock.monotonic() >= deadline
+}
+
+pub fn Village.pass_if_overdue(edit self) {
+  if not @is_turn_overdue() { return }
+  name = @game?.player_to_move() else panic("only a turn has a deadline")
+  @tell_everyone("{name} is out of time.")
+  @pass(name)
 }
 
 pub fn Village.has_output(self, name: Name) -> Bool { @villager(name).outbox.text != "" }
@@ -111,9 +127,11 @@ fn Village.begin_turn(edit self) {
     @tell_everyone(report.story(after, playing.players()))
     @tell_everyone("Type start to play again.")
     @game = none
+    @turn_ends = none
     return
   }
 
+  @turn_ends = Clock.monotonic() + turn_time
   for name in @roll() {
     if playing.player_to_move() == name { @tell(name, view(playing, name)) }
     @tell(name, whose_turn(playing, name))
