@@ -170,13 +170,22 @@ test "a player who stops reading doesn't hold up the others" with scenarios {
   })
 }
 
-test "an endless line or a long silence ends the connection" with scenarios {
+test "an endless line ends the connection" with scenarios {
   with_server(() => {
     gather(["ann", "bob"])
     expect send("ann", "x".repeat(1000)) == "That line is too long. Goodbye.\n"
     expect receive("bob") == "ann leaves.\n"
-    wait(30m)
-    expect receive("bob") == "You've been silent too long. Goodbye.\n"
+  })
+}
+
+test "a silent stranger is dropped, but a villager may wait for friends" with scenarios {
+  with_server(() => {
+    gather(["ann"])
+    expect receive("stranger") == greeting
+    wait(1h)
+    expect receive("stranger") == "You've been silent too long. Goodbye.\n"
+    gather(["bob"])
+    expect receive("ann") == "bob arrives.\n"
   })
 }
 

@@ -11,7 +11,8 @@ const max_line_size = 256
 const greeting = "Nets Over the Village. Type join VILLAGE NAME to play, or help."
 
 pub const options: listener.Options = listener.Options {
-  idle_timeout: 30m,  // A player may wait a long time for friends.
+  idle_timeout: 10m,  // People type by hand, and may be reading the rules.
+  read_timeout: 10m,
   shutdown_timeout: 4s,
   memory_per_connection: 3 * outbox.max_size,
   limits: tasks.Limits { cpu: :per_slice(10s), memory: 2 << 20 },
@@ -53,6 +54,8 @@ table explain(refusal: village.JoinRefusal) -> Str {
 }
 
 fn serve_member(edit connection: listener.Connection, member: Member) {
+  // A villager may wait a long time for friends. TCP keepalive drops a dead connection.
+  connection.idle_timeout = forever
   loop {
     output = member.take_outbox()
     connection.send(output.text)
