@@ -4,7 +4,7 @@ import ./grid { Square }
 import ./names { Name, max_name_size }
 import ./nets { Height, Mesh }
 
-pub type Command = join(village: Name, name: Name) | act(Action) | help | quit
+pub type Command = join(village: Name, name: Name) | act(Action) | rules | help | quit
 
 // What only someone in a village can do.
 pub type Action = start | string(Plan) | pass | look
@@ -18,6 +18,7 @@ pub const help = """
     net ROOF ROOF MESH [HEIGHT]  string a net by opposite corners: net C3 F6 wide
     pass                         give up this turn
     look                         show the map, your clue and whose turn it is
+    rules                        explain the game
     help                         show these commands
     quit                         leave
   """
@@ -35,6 +36,7 @@ pub fn parse(line: Str) -> Command {
     ["net", ..] => fail BadCommand { advice: "Write it like this: net C3 F6 wide" }
     ["pass"] => :act(:pass)
     ["look"] => :act(:look)
+    ["rules"] => :rules
     ["help"] => :help
     ["quit"] => :quit
     else => fail BadCommand { advice: "That isn't a command. Type help to see them." }

@@ -3,7 +3,7 @@
 import tasks
 import server/scenarios { checkpoint, close, send_sigterm, wait, write_bytes }
 
-const greeting = "Nets Over the Village. Type join VILLAGE NAME to play, or help.\n"
+const greeting = "Nets Over the Village. Type join VILLAGE NAME to play, or rules, or help.\n"
 const clear_sky = "The sky is clear. Type start when everyone is here.\n"
 
 fn with_server(scenario: fn()) {
@@ -47,6 +47,15 @@ test "a mistake is explained, and the connection stays open" with scenarios {
     expect send("ann", "start\n") == "Join a village first, like this: join cove ann\n"
     gather(["ann"])
     expect send("ann", "dance\n\njoin bay ann\n") == "{advice}You're already in a village.\n"
+  })
+}
+
+test "the rules can be read before or after joining" with scenarios {
+  with_server(() => {
+    before = send("ann", "rules\n")
+    expect before.contains("You get 3 turns of 120 seconds")
+    gather(["ann"])
+    expect greeting + send("ann", "rules\n") == before
   })
 }
 

@@ -4,11 +4,12 @@ import tasks
 import server/listener
 import ./command
 import ./outbox
+import ./rules
 import ./state { Member }
 import ./village
 
 const max_line_size = 256
-const greeting = "Nets Over the Village. Type join VILLAGE NAME to play, or help."
+const greeting = "Nets Over the Village. Type join VILLAGE NAME to play, or rules, or help."
 
 pub const options: listener.Options = listener.Options {
   idle_timeout: 10m,  // People type by hand, and may be reading the rules.
@@ -42,6 +43,7 @@ fn wait_for_join(edit connection: listener.Connection) -> Member? {
         }
       }
       :act(_) => connection.send("Join a village first, like this: join cove ann\n")
+      :rules => connection.send("{rules.text()}\n")
       :help => connection.send("{command.help}\n")
       :quit => return none
     }
@@ -74,6 +76,7 @@ fn serve_member(edit connection: listener.Connection, member: Member) {
     match parsed {
       :join(_, _) => member.tell("You're already in a village.")
       :act(action) => member.act(action)
+      :rules => member.tell(rules.text())
       :help => member.tell(command.help)
       :quit => return connection.send(member.take_outbox().text)
     }
