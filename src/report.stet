@@ -7,23 +7,33 @@ import ./rain { Aftermath, Haul }
 
 pub fn story(after: Aftermath, players: [Name]) -> Text {
   var lines = List<Text>()
-  for at in 0..after.hauls.size { lines.append(net_story(after.hauls, at)) }
+  for at in 0..after.hauls.size { lines.append(net_story(after, at)) }
   lines.push("On the ground: {describe_load(after.ground)}.")
   lines.append(standings(after, players))
   lines.join("\n")
 }
 
-fn net_story(hauls: [Haul], at: Size) -> List<Text> {
-  haul = hauls[at]
+fn net_story(after: Aftermath, at: Size) -> List<Text> {
+  haul = after.hauls[at]
   var lines: List<Text> = ["{chart.describe(haul.net)} takes {describe_load(haul.load)}."]
+  slipped = slipped_through(after, at)
+  if not slipped.is_empty() { lines.push("  Through the mesh: {describe_load(slipped)}.") }
+
   if haul.is_torn {
     lines.push("  It TEARS, since it can bear only {haul.net.mesh.strength} kg!")
-    for spill in spills(hauls, at) { lines.push("  {describe_spill(spill)}") }
+    for spill in spills(after.hauls, at) { lines.push("  {describe_spill(spill)}") }
   } else if not haul.load.is_empty() {
     lines.push("  It holds for {haul.net.owner}.")
   }
 
   lines
+}
+
+// The fish that met the net at this position, but were too small for it.
+fn slipped_through(after: Aftermath, at: Size) -> List<Fish> {
+  net = after.hauls[at].net
+  held_below = after.hauls[at + 1..].filter(haul => not haul.is_torn).flat_map(haul => haul.load)
+  (held_below + after.ground).filter(one => net.area.covers(one.square) and not net.can_stop(one))
 }
 
 // A part of what a torn net dumped, and the net that it hit next, or none for the ground.

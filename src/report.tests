@@ -14,6 +14,7 @@ test "the story follows a collapse through two nets to the one that holds" {
   shower = shoal(4, :tuna, "A1") + shoal(2, :cod, "B1") + shoal(1, :cod, "C1")
   expect story(rain.fall(shower + shoal(2, :sprat, "B1"), strung), ["ann", "bob", "cy"]) == """
     net 1 (ann, wide, A1-C1, height 3) takes 75 kg (4 tuna, 3 cod).
+      Through the mesh: 2 kg (2 sprats).
       It TEARS, since it can bear only 45 kg!
       -> into bob's net 2: 70 kg (4 tuna, 2 cod)
       -> into cy's net 3: 5 kg (1 cod)
@@ -22,12 +23,23 @@ test "the story follows a collapse through two nets to the one that holds" {
       -> into cy's net 3: 10 kg (2 cod)
       -> to the ground: 62 kg (4 tuna, 2 sprats)
     net 3 (cy, wide, B1-C1, height 1) takes 15 kg (3 cod).
+      Through the mesh: 2 kg (2 sprats).
       It holds for cy.
     net 4 (ann, small, H8-J8, height 1) takes nothing.
     On the ground: 62 kg (4 tuna, 2 sprats).
     The catch: cy 15 kg, ann 0 kg, bob 0 kg.
     cy wins!
     """
+}
+
+test "only fish that got as far as a net slip through it" {
+  strung = rigging([
+    net(1, "ann", "A1-A2", :small, 3),
+    net(2, "bob", "A1-C1", :wide, 2),
+    net(3, "cy", "B1-B2", :small, 1),
+  ])
+  shower = shoal(1, :sprat, "A1") + shoal(2, :herring, "B1") + shoal(3, :sprat, "B2")
+  expect slipped_through(rain.fall(shower, strung), 1) == shoal(2, :herring, "B1")
 }
 
 test "equal catches share the win, unless they're empty" {
