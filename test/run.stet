@@ -1,10 +1,14 @@
-// Tries the built server on real sockets. Its path is in PROGRAM, and a free port is in PORT.
+// Plays the largest game in many villages at once, against the built server on real sockets. Its
+// path is in PROGRAM, and a free port is in PORT.
 import exec
 import net
 import settings
+import tasks
 import unix
 
-const village_count = 50
+const village_count = 100
+const seat_count = 4
+const shower_kilograms = 190
 
 // Reads until `marker` has arrived, and returns all that was read.
 fn read_past(client: net.Conn, marker: Str) -> Text {
@@ -18,7 +22,7 @@ fn read_past(client: net.Conn, marker: Str) -> Text {
 
 fn gather(port: net.Port, village: Int) -> List<net.Conn> {
   var clients = List<net.Conn>()
-  for seat in 0..4 {
+  for seat in 0..seat_count {
     client = net.connect("127.0.0.1", port)
     client.add("join v{village} p{seat}\n".bytes)
     _ = read_past(client, "Welcome, p{seat}.")
@@ -26,6 +30,36 @@ fn gather(port: net.Port, village: Int) -> List<net.Conn> {
   }
 
   clients
+}
+
+// Strings three nets, and returns the report. The villagers' twelve nets tile B3-I8 at height 1,
+// which every pole allows, so none of them is refused.
+fn play(client: net.Conn, seat: Int) -> Text {
+  (left, right) = [("b", "c"), ("d", "e"), ("f", "g"), ("h", "i")][seat]
+  for round in 1..=3 {
+    _ = read_past(client, "Your turn ({round} of 3)")
+    mesh = if round == 2 { "wide" } else { "small" }
+    client.add("net {left}{2 * round + 1} {right}{2 * round + 2} {mesh} 1\n".bytes)
+  }
+
+  read_past(client, "Type start to play again.").cut_text("The waterspout bursts").1
+    else panic("no report")
+}
+
+// Adds up the kilograms on the ground and in each player's catch.
+fn kilograms_accounted_for(report: Str) -> Int {
+  totals = report.lines()
+    .filter(line => line.starts_with("On the ground") or line.starts_with("The catch"))
+  totals.sum(line => line.cut('(').0.words().filter_map(word => word.to_int()).sum())
+}
+
+fn play_village(clients: [net.Conn]) {
+  clients[0].add("start\n".bytes)
+  reports = tasks.map_index(seat_count, seat => play(clients[seat], seat))
+  report = reports[0]
+  if reports.any(other => other != report) { panic("the players got different reports") }
+  if report.count(" takes ") != 12 { panic("a net is missing from: {report}") }
+  if kilograms_accounted_for(report) != shower_kilograms { panic("fish were lost in: {report}") }
 }
 
 fn main() {
@@ -37,7 +71,7 @@ fn main() {
   if Exec.stream(server, :output)?.next() is none { panic("the server didn't start") }
 
   villages = List.filled_by(village_count, village => gather(port, village))
-  for clients in villages { _ = read_past(clients[0], "p3 arrives.") }
+  _ = tasks.map(villages, clients => play_village(clients))
 
   // On Windows, :term is a kill.
   stopped = exec.stop(server, :term, 10s)
