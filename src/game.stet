@@ -66,6 +66,7 @@ pub fn Game.string(edit self, name: Name, plan: Plan) -> Net {
     (old self).player_to_move() == name
       and result.owner == name
       and result.area == Area.between(plan.from, plan.to)
+      and result.mesh == plan.mesh
       and result.area.square_count() <= result.mesh.max_squares
       and result.height <= min(@roofs.pole(plan.from), @roofs.pole(plan.to))
       and is_permutation(@rigging.nets, old @rigging.nets + [result])
@@ -90,6 +91,9 @@ pub fn Game.string(edit self, name: Name, plan: Plan) -> Net {
 }
 
 pub fn Game.pass(edit self, name: Name) {
+  claim succeeds == ((old self).player_to_move() == name)
+  claim if fails { identical(self, old self) }
+
   if @player_to_move() != name { fail Refusal.not_your_turn }
   @end_turn()
 }
@@ -106,6 +110,9 @@ pub fn Game.leave(edit self, name: Name) {
 // Reveals the spout and drops its fish, once the last turn has been taken.
 pub fn Game.burst(self) -> (Spout, Aftermath)? {
   claim (result is none) == (@player_to_move() is not none)
+  claim if result is some((shown, after)) {
+    shown == @spout and after == rain.fall(@spout.shower, @rigging)
+  }
 
   if @is_over() { (@spout, rain.fall(@spout.shower, @rigging)) } else { none }
 }

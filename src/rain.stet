@@ -77,6 +77,14 @@ proof fn add_lowest(hauls: [Haul], lowest: Haul, shower: [Fish]) {
 
 // The kilograms in a player's intact nets.
 pub fn Aftermath.score(self, player: Name) -> Int {
+  claim result == @hauls.sum(haul => {
+    if haul.is_torn or haul.net.owner != player {
+      0
+    } else {
+      haul.load.sum(one => one.species.kilograms)
+    }
+  })
+
   @hauls
     .filter(haul => haul.net.owner == player and not haul.is_torn)
     .sum(haul => fish.weight(haul.load))

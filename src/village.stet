@@ -7,8 +7,9 @@ import ./names { Name }
 import ./outbox { Outbox }
 import ./report
 import ./roofs
+import ./spout
 
-pub const max_villagers = 4
+pub const max_villagers = spout.Bearing.all.size  // Each needs a clue of a different bearing.
 pub const turn_time = 2m
 
 const no_game = "The sky is clear. Type start when everyone is here."
@@ -121,9 +122,9 @@ fn Village.look(edit self, name: Name) {
 // Tells everyone whose turn it is now, or ends the game if there are no turns left.
 fn Village.begin_turn(edit self) {
   playing = @game else panic("a turn is part of a game")
-  if playing.burst() is some((spout, after)) {
-    @tell_everyone("The waterspout bursts over {spout.eye.name()}, and it rains fish!")
-    @tell_everyone(chart.after_the_storm(spout.shower, playing.rigging))
+  if playing.burst() is some((burst, after)) {
+    @tell_everyone("The waterspout bursts over {burst.eye.name()}, and it rains fish!")
+    @tell_everyone(chart.after_the_storm(burst.shower, playing.rigging))
     @tell_everyone(report.story(after, playing.players()))
     @tell_everyone("Type start to play again.")
     @game = none
