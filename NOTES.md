@@ -16,3 +16,19 @@
 5. My clue is true, and nobody is shown it, or the waterspout, before the fish fall.
 6. Nobody strings a net out of turn, above its poles, or through another net.
 7. A villager who leaves, dawdles or stops reading can't hold up the game.
+
+## Other rules
+- A name, of a player or a village, is 1 to 16 ASCII letters or digits. Case is ignored everywhere.
+- Anyone may join a village that has room. It vanishes when its last villager leaves.
+- Any villager may start a game, which seats everyone present in a random order that repeats each round.
+- Each game has new poles and a new spout, and no score carries over.
+- The spout bursts over a square from C3 to H8, and always drops 4 tuna, 14 cod, 18 herring and 24 sprats.
+- A clue is a track two squares wide that holds 3 to 12 possible squares, and each player's runs a
+  different way. With two players they run north-south and west-east. A third and a fourth are diagonal.
+- Only a net's two tied poles limit its height. It passes over or around any others.
+- A refused net doesn't cost the turn. After two minutes, the turn is passed for you.
+- If you leave or your connection drops, your nets stay up and can still win, but your turns are skipped.
+- Whoever joins during a game watches it with no clue, even under the name of a player who left.
+- Equal catches share the win, and nobody wins with nothing.
+- A connection is closed after a line over 256 bytes, when it falls 32 KB of news behind, when it
+  reads nothing of what's being written for a minute, or after ten silent minutes before joining or in mid-line.
