@@ -11,6 +11,8 @@ pub data Area { left: Coordinate, right: Coordinate, top: Coordinate, bottom: Co
 
 // Row by row, from the north.
 pub fn all_squares() -> List<Square> {
+  claim every square: Square { result[square.row * side + square.column] == square }
+
   List.filled_by(side * side, i => Square { column: i % side, row: i / side })
 }
 

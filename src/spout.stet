@@ -16,6 +16,11 @@ fn can_burst_over(square: Square) -> Bool {
 pub data Spout { eye: Eye, shower: List<Fish> }
 
 pub fn brew(edit rng: random.Rng) -> Spout {
+  claim every one in result.shower {
+    (one.square.column - result.eye.column).abs() <= 2
+      and (one.square.row - result.eye.row).abs() <= 2
+  }
+
   farthest = grid.side - reach - 1
   eye: Eye = Square { column: rng.between(reach, farthest), row: rng.between(reach, farthest) }
   var shower = List<Fish>()
@@ -56,7 +61,11 @@ pub fn Clue.allows(self, square: Square) -> Bool {
   can_burst_over(square) and @bearing.line_of(square) - 1 <= @first_line <= @bearing.line_of(square)
 }
 
-pub fn Clue.suspects(self) -> List<Square> { grid.all_squares().filter(square => @allows(square)) }
+pub fn Clue.suspects(self) -> List<Square> {
+  claim every square: Square { result.has(square) == @allows(square) }
+
+  grid.all_squares().filter(square => @allows(square))
+}
 
 // Each clue has a different bearing, so watching the other players tells you something new.
 pub fn deal_clues(eye: Eye, count: Size, edit rng: random.Rng) -> List<Clue> {
