@@ -80,6 +80,11 @@ pub fn Village.take_outbox(edit self, name: Name) -> Outbox {
 pub fn Village.tell(edit self, name: Name, message: Str) { @villager(name).outbox.add(message) }
 
 fn Village.start(edit self, name: Name) {
+  // The spout comes from a fresh seed, which is one of too many to try.
+  claim before Game.new(_, _, seed) {
+    last Random.below(choices) returned drawn and drawn == seed and choices >= 1 << 62
+  }
+
   if @game is not none { return @tell(name, "A game is already under way.") }
 
   var rng = random.new(fresh_seed()), players = @roll()

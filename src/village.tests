@@ -2,9 +2,14 @@ import ./grid { Square }
 import ./nets { Height, Mesh }
 import ./samples { terraces }
 
-fn village_at_play(players: [Name], secret_seed: Int) -> Village {
+fn village_of(names: [Name]) -> Village {
   var place = Village.new()
-  for name in players { place.join(name) }
+  for name in names { place.join(name) }
+  place
+}
+
+fn village_at_play(players: [Name], secret_seed: Int) -> Village {
+  var place = village_of(players)
   place.begin_game(Game.new(players, terraces(), secret_seed))
   place
 }
@@ -50,6 +55,41 @@ test "a latecomer only watches, even under the name of a player who left" {
   place.leave("bob")
   expect place.news(name).contains("The waterspout bursts")
   expect place.reply(name, "start").contains("Your clue")
+}
+
+// What everyone sees of a game from the start, and the square that the spout then bursts over.
+data Deal { order: List<Name>, poles: List<Height>, eye: Text }
+
+// Starts a game in the usual way, and passes every turn.
+fn Village.play_a_game(edit self) -> Deal {
+  @act("ann", :start)
+  fresh = @game else panic("no game started")
+  while @game?.player_to_move() is some(mover) { @act(mover, :pass) }
+
+  heard = @roll().map(name => @news(name))
+  ending = heard[0].cut_text("The waterspout bursts over ").1 else panic("no burst")
+  Deal { order: fresh.players(), poles: fresh.roofs.poles, eye: ending.cut(',').0 }
+}
+
+test "each game has new poles, a new spout and a new order of play" {
+  var place = village_of(["ann", "bob", "cy"])
+  deals = List.filled_by(80, _ => place.play_a_game())
+  expect Set.of(deals.map(deal => deal.poles)).size == deals.size
+  expect Set.of(deals.map(deal => deal.eye)).size > 24  // of 36
+  expect Set.of(deals.map(deal => deal.order)).size == 6
+  expect deals.all(deal => deal.order.sorted() == place.roll())
+}
+
+test "the poles and the order of play say nothing about the spout" {
+  var place = village_of(["ann", "bob"])
+  deals = List.filled_by(20, secret_seed => {
+    Random.below.answer_next(1)
+    Random.below.answer_next(secret_seed)
+    place.play_a_game()
+  })
+
+  expect deals.all(deal => deal.poles == deals[0].poles and deal.order == deals[0].order)
+  expect Set.of(deals.map(deal => deal.eye)).size > 10
 }
 
 type Who = ann | bob | cy
