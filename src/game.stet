@@ -32,6 +32,13 @@ pub type Game {
   // Everyone's clue is true.
   claim every seat in @seats { seat.clue.allows(@spout.eye) }
 
+  // Every net is a player's, and has a number of its own for the maps and the report to call it by.
+  claim every net in @rigging.nets {
+    (any seat in @seats { seat.name == net.owner })
+      and 1 <= net.number <= @rigging.nets.size
+      and @rigging.nets.count(other => other.number == net.number) == 1
+  }
+
 // Players take turns in the order given. The roofs are drawn from a generator of their own, since
 // everyone sees them.
 pub fn Game.new(players: [Name], take roofs: Roofs, secret_seed: i128) -> Game {
@@ -60,13 +67,32 @@ pub fn Game.player_to_move(self) -> Name? {
 // Which of their own turns the player to move is on, counting from 1.
 pub fn Game.round(self) -> Int { @turns_taken / @seats.size + 1 }
 
+spec fn Game.height_asked(self, plan: Plan) -> Height {
+  plan.height else min(@roofs.pole(plan.from), @roofs.pole(plan.to))
+}
+
+// The net is tied to two rooftops, isn't too large for its mesh or too high for either pole, and
+// shares no square with another at its height.
+spec fn Game.is_legal(self, plan: Plan) -> Bool {
+  columns = (plan.from.column - plan.to.column).abs() + 1
+  rows = (plan.from.row - plan.to.row).abs() + 1
+  height = @height_asked(plan)
+  2 <= columns * rows <= plan.mesh.max_squares
+    and height <= @roofs.pole(plan.from)
+    and height <= @roofs.pole(plan.to)
+    and every other in @rigging.nets {
+      other.height != height or not other.area.overlaps(Area.between(plan.from, plan.to))
+    }
+}
+
 pub fn Game.string(edit self, name: Name, plan: Plan) -> Net {
+  claim succeeds == ((old self).player_to_move() == name and (old self).is_legal(plan))
   claim if fails { identical(self, old self) }
   claim if succeeds {
-    (old self).player_to_move() == name
-      and result.owner == name
+    result.owner == name
       and result.area == Area.between(plan.from, plan.to)
       and result.mesh == plan.mesh
+      and result.height == (old self).height_asked(plan)
       and result.area.square_count() <= result.mesh.max_squares
       and result.height <= min(@roofs.pole(plan.from), @roofs.pole(plan.to))
       and is_permutation(@rigging.nets, old @rigging.nets + [result])

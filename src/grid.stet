@@ -26,8 +26,18 @@ pub fn parse_square(word: Str) -> Square? {
   all_squares().first_where(square => square.name().equals_no_case_ascii(word))
 }
 
+spec fn lies_between(n: Int, one_end: Int, other_end: Int) -> Bool {
+  one_end <= n <= other_end or other_end <= n <= one_end
+}
+
 // Any two opposite corners will do, in either order.
 pub fn Area.between(a: Square, b: Square) -> Area {
+  claim every square: Square {
+    result.covers(square)
+      == (lies_between(square.column, a.column, b.column)
+        and lies_between(square.row, a.row, b.row))
+  }
+
   Area {
     left: min(a.column, b.column),
     right: max(a.column, b.column),
