@@ -39,9 +39,42 @@ pub type Game {
       and @rigging.nets.count(other => other.number == net.number) == 1
   }
 
+  // A game ends after three rounds, and until then it never waits for a player who has left.
+  claim @turns_taken <= 3 * @seats.size
+  claim @turns_taken == 3 * @seats.size or not @seats[@turns_taken % @seats.size].has_left
+
+  // Nothing changes the poles, the spout, the order of play or a clue, brings back a player who
+  // left, takes back a turn or takes down a net.
+  claim every method {
+    @roofs == old @roofs
+      and @spout == old @spout
+      and @seats.size == (old @seats).size
+      and (every i, was in old @seats {
+        @seats[i].name == was.name
+          and @seats[i].clue == was.clue
+          and (@seats[i].has_left or not was.has_left)
+      })
+      and @turns_taken >= old @turns_taken
+      and every net in old @rigging.nets { @rigging.nets.has(net) }
+  }
+
+// Whether this name is a player's who hasn't left.
+pub spec fn Game.is_playing(self, name: Name) -> Bool {
+  any seat in @seats { seat.name == name and not seat.has_left }
+}
+
+// The game has gone on to this turn or beyond, and skipped only turns of players who have left.
+spec fn Game.has_moved_on_to(self, turn: Int) -> Bool {
+  turn <= @turns_taken
+    and every skipped in turn..@turns_taken { @seats[skipped % @seats.size].has_left }
+}
+
 // Players take turns in the order given. The roofs are drawn from a generator of their own, since
 // everyone sees them.
 pub fn Game.new(players: [Name], take roofs: Roofs, secret_seed: i128) -> Game {
+  claim result.players() == players and every seat in result.seats { not seat.has_left }
+  claim result.roofs == roofs and result.rigging.nets.is_empty() and result.turns_taken == 0
+
   var rng = random.new(secret_seed)
   brewed = spout.brew(edit rng)
   clues = spout.deal_clues(brewed.eye, players.size, edit rng)
@@ -53,7 +86,10 @@ pub fn Game.players(self) -> List<Name> { @seats.map(seat => seat.name) }
 
 // Someone who takes the name of a player who left doesn't get that player's clue.
 pub fn Game.clue_for(self, name: Name) -> Clue? {
-  claim if result is some(clue) { clue.allows(@spout.eye) }
+  claim (result is not none) == @is_playing(name)
+  claim if result is some(clue) {
+    clue.allows(@spout.eye) and @seats.has(Seat { name, clue, has_left: false })
+  }
 
   @seats.first_where(seat => seat.name == name and not seat.has_left)?.clue
 }
@@ -61,6 +97,11 @@ pub fn Game.clue_for(self, name: Name) -> Clue? {
 pub fn Game.is_over(self) -> Bool { @turns_taken >= turns_each * @seats.size }
 
 pub fn Game.player_to_move(self) -> Name? {
+  claim (result is none) == (@turns_taken == 3 * @seats.size)
+  claim if result is some(name) {
+    name == @seats[@turns_taken % @seats.size].name and @is_playing(name)
+  }
+
   if @is_over() { none } else { @seat_to_move().name }
 }
 
@@ -98,6 +139,10 @@ pub fn Game.string(edit self, name: Name, plan: Plan) -> Net {
       and is_permutation(@rigging.nets, old @rigging.nets + [result])
   }
 
+  claim if succeeds {
+    @seats == old @seats and @has_moved_on_to(old @turns_taken + 1)
+  }
+
   if @player_to_move() != name { fail Refusal.not_your_turn }
   if plan.from == plan.to { fail Refusal.one_rooftop }
 
@@ -119,6 +164,11 @@ pub fn Game.string(edit self, name: Name, plan: Plan) -> Net {
 pub fn Game.pass(edit self, name: Name) {
   claim succeeds == ((old self).player_to_move() == name)
   claim if fails { identical(self, old self) }
+  claim if succeeds {
+    @seats == old @seats and @has_moved_on_to(old @turns_taken + 1)
+  }
+
+  claim @rigging.nets == old @rigging.nets
 
   if @player_to_move() != name { fail Refusal.not_your_turn }
   @end_turn()
@@ -126,11 +176,15 @@ pub fn Game.pass(edit self, name: Name) {
 
 // The player's nets stay up, and their remaining turns are skipped.
 pub fn Game.leave(edit self, name: Name) {
+  claim every i, was in old @seats { @seats[i].has_left == (was.has_left or was.name == name) }
+  claim @has_moved_on_to(old @turns_taken)
+  claim @rigging.nets == old @rigging.nets
+
   for edit seat in @seats {
     if seat.name == name { seat.has_left = true }
   }
 
-  @skip_empty_seats()
+  @turns_taken = skip_empty_seats(@seats, @turns_taken)
 }
 
 // Reveals the spout and drops its fish, once the last turn has been taken.
@@ -146,10 +200,16 @@ pub fn Game.burst(self) -> (Spout, Aftermath)? {
 fn Game.seat_to_move(self) -> read Seat { @seats[@turns_taken % @seats.size] }
 
 fn Game.end_turn(edit self) {
-  @turns_taken += 1
-  @skip_empty_seats()
+  require not @is_over()
+
+  @turns_taken = skip_empty_seats(@seats, @turns_taken + 1)
 }
 
-fn Game.skip_empty_seats(edit self) {
-  while not @is_over() and @seat_to_move().has_left { @turns_taken += 1 }
+// The first turn from this one on whose player is still here, or else the end of the game.
+fn skip_empty_seats(seats: [Seat], from: Size) -> Size {
+  claim terminates
+
+  var turn = from
+  while turn < turns_each * seats.size and seats[turn % seats.size].has_left { turn += 1 }
+  turn
 }
