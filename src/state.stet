@@ -31,16 +31,18 @@ pub fn join(village: Name, name: Name) -> Member {
 }
 
 fn leave(village: Name, name: Name) {
+  now = Clock.monotonic()
   shared_state.change(Shared, (state, tx) => {
-    state.villages.at_to_edit(village).leave(name)
+    state.villages.at_to_edit(village).leave(name, now)
     if state.villages.at(village).is_empty() { state.villages.remove(village) }
     tx.wake_all(changes_to(village))
   })
 }
 
 pub fn Member.act(self, action: Action) {
+  now = Clock.monotonic()
   shared_state.change(Shared, (state, tx) => {
-    state.villages.at_to_edit(@village).act(@name, action)
+    state.villages.at_to_edit(@village).act(@name, action, now)
     tx.wake_all(changes_to(@village))
   })
 }
@@ -68,21 +70,22 @@ pub fn Member.changes(self) -> tasks.Notify { changes_to(@village) }
 // writing to a client that has stopped reading.
 pub fn end_overdue_turns() {
   while tasks.sleep(1s) is :woke {
+    now = Clock.monotonic()
     overdue = shared_state.read(
       Shared,
-      state => state.villages.keys_where((_, place) => place.is_turn_overdue()),
+      state => state.villages.keys_where((_, place) => place.is_turn_overdue(now)),
     )
     for village in overdue {
-      tasks.isolated(() => pass_if_overdue(village)) catch why {
+      tasks.isolated(() => pass_if_overdue(village, now)) catch why {
         Log.line("couldn't end a turn in {village}: {why}")
       }
     }
   }
 }
 
-fn pass_if_overdue(village: Str) {
+fn pass_if_overdue(village: Str, now: MonotonicTime) {
   shared_state.change(Shared, (state, tx) => {
-    if edit state.villages.get_to_edit(village) is some(place) { place.pass_if_overdue() }
+    if edit state.villages.get_to_edit(village) is some(place) { place.pass_if_overdue(now) }
     tx.wake_all(changes_to(village))
   })
 }

@@ -16,12 +16,11 @@ const no_game = "The sky is clear. Type start when everyone is here."
 
 data Villager { name: Name, outbox: Outbox = Outbox.new() }
 
+// A game that's under way, and when the player to move runs out of time.
+data Play { game: Game, turn_ends: MonotonicTime }
+
 // A game is dropped as soon as it's over, so one that's here always has a player to move.
-pub type Village {
-  villagers: List<Villager> = [],
-  game: Game? = none,
-  turn_ends: MonotonicTime? = none,
-}
+pub type Village { villagers: List<Villager> = [], play: Play? = none }
 
 pub type JoinRefusal = name_taken | village_full
 
@@ -37,38 +36,39 @@ pub fn Village.join(edit self, name: Name) {
   @tell(name, "Welcome, {name}. In the village: {@roll().join(", ")}.")
   @tell(
     name,
-    if @game is none { no_game } else { "A game is under way. You can watch, and play the next." },
+    if @play is none { no_game } else { "A game is under way. You can watch, and play the next." },
   )
 }
 
-pub fn Village.leave(edit self, name: Name) {
+pub fn Village.leave(edit self, name: Name, now: MonotonicTime) {
+  under_way = @play.take()
   @villagers.retain(villager => villager.name != name)
   @tell_everyone("{name} leaves.")
 
-  edit playing = @game else return
-  was_to_move = playing.player_to_move() == name
-  playing.leave(name)
-  if was_to_move { @begin_turn() }
+  var play = under_way else return
+  was_to_move = play.game.player_to_move() == name
+  play.game.leave(name)
+  if was_to_move { @begin_turn(play.game, now) } else { @play = play }
 }
 
-pub fn Village.act(edit self, name: Name, action: Action) {
+pub fn Village.act(edit self, name: Name, action: Action, now: MonotonicTime) {
   match action {
-    :start => @start(name)
-    :string(plan) => @string(name, plan)
-    :pass => @pass(name)
+    :start => @start(name, now)
+    :string(plan) => @string(name, plan, now)
+    :pass => @pass(name, now)
     :look => @look(name)
   }
 }
 
-pub fn Village.is_turn_overdue(self) -> Bool {
-  @turn_ends is some(deadline) and Clock.monotonic() >= deadline
+pub fn Village.is_turn_overdue(self, now: MonotonicTime) -> Bool {
+  @play is some(play) and now >= play.turn_ends
 }
 
-pub fn Village.pass_if_overdue(edit self) {
-  if not @is_turn_overdue() { return }
-  name = @game?.player_to_move() else panic("only a turn has a deadline")
+pub fn Village.pass_if_overdue(edit self, now: MonotonicTime) {
+  if not @is_turn_overdue(now) { return }
+  name = @play?.game.player_to_move() else panic("only a turn has a deadline")
   @tell_everyone("{name} is out of time.")
-  @pass(name)
+  @pass(name, now)
 }
 
 pub fn Village.has_output(self, name: Name) -> Bool { @villager(name).outbox.text != "" }
@@ -79,69 +79,67 @@ pub fn Village.take_outbox(edit self, name: Name) -> Outbox {
 
 pub fn Village.tell(edit self, name: Name, message: Str) { @villager(name).outbox.add(message) }
 
-fn Village.start(edit self, name: Name) {
+fn Village.start(edit self, name: Name, now: MonotonicTime) {
   // The spout comes from a fresh seed, which is one of too many to try.
   claim before Game.new(_, _, seed) {
     last Random.below(choices) returned drawn and drawn == seed and choices >= 1 << 62
   }
 
-  if @game is not none { return @tell(name, "A game is already under way.") }
+  if @play is not none { return @tell(name, "A game is already under way.") }
 
   var rng = random.new(fresh_seed()), players = @roll()
   rng.shuffle(edit players)
-  @begin_game(Game.new(players, roofs.raise(edit rng), fresh_seed()))
+  @begin_game(Game.new(players, roofs.raise(edit rng), fresh_seed()), now)
 }
 
 fn fresh_seed() -> Int { Random.below(Int.max_value()) }
 
-fn Village.begin_game(edit self, take fresh: Game) {
+fn Village.begin_game(edit self, take fresh: Game, now: MonotonicTime) {
   @tell_everyone("A waterspout is coming! Order of play: {fresh.players().join(", ")}.")
   for name in @roll() {
     // The first player gets theirs with their turn.
     if fresh.player_to_move() != name { @tell(name, view(fresh, name)) }
   }
 
-  @game = fresh
-  @begin_turn()
+  @begin_turn(fresh, now)
 }
 
-fn Village.string(edit self, name: Name, plan: Plan) {
-  edit playing = @game else return @tell(name, no_game)
+fn Village.string(edit self, name: Name, plan: Plan, now: MonotonicTime) {
+  var playing = @play?.game else return @tell(name, no_game)
   net = playing.string(name, plan) catch refusal { return @tell(name, explain(refusal)) }
   @tell_everyone("Up goes {chart.describe(net)}.")
-  @begin_turn()
+  @begin_turn(playing, now)
 }
 
-fn Village.pass(edit self, name: Name) {
-  edit playing = @game else return @tell(name, no_game)
+fn Village.pass(edit self, name: Name, now: MonotonicTime) {
+  var playing = @play?.game else return @tell(name, no_game)
   playing.pass(name) catch refusal { return @tell(name, explain(refusal)) }
   @tell_everyone("{name} passes.")
-  @begin_turn()
+  @begin_turn(playing, now)
 }
 
 fn Village.look(edit self, name: Name) {
-  playing = @game else return @tell(name, "In the village: {@roll().join(", ")}.\n{no_game}")
+  playing = @play?.game else return @tell(name, "In the village: {@roll().join(", ")}.\n{no_game}")
   @tell(name, "{view(playing, name)}\n{whose_turn(playing, name)}")
 }
 
 // Tells everyone whose turn it is now, or ends the game if there are no turns left.
-fn Village.begin_turn(edit self) {
-  playing = @game else panic("a turn is part of a game")
+fn Village.begin_turn(edit self, take playing: Game, now: MonotonicTime) {
   if playing.burst() is some((burst, after)) {
     @tell_everyone("The waterspout bursts over {burst.eye.name()}, and it rains fish!")
     @tell_everyone(chart.after_the_storm(burst.shower, playing.rigging))
     @tell_everyone(report.story(after, playing.players()))
     @tell_everyone("Type start to play again.")
-    @game = none
-    @turn_ends = none
+    @play = none
     return
   }
 
-  @turn_ends = Clock.monotonic() + turn_time
   for name in @roll() {
     if playing.player_to_move() == name { @tell(name, view(playing, name)) }
     @tell(name, whose_turn(playing, name))
   }
+
+  @play = Play { game: playing, turn_ends: now + turn_time }
 }
 
 fn Village.tell_everyone(edit self, message: Str) {

@@ -10,7 +10,7 @@ fn village_of(names: [Name]) -> Village {
 
 fn village_at_play(players: [Name], secret_seed: Int) -> Village {
   var place = village_of(players)
-  place.begin_game(Game.new(players, terraces(), secret_seed))
+  place.begin_game(Game.new(players, terraces(), secret_seed), Clock.monotonic())
   place
 }
 
@@ -19,7 +19,7 @@ fn Village.news(edit self, name: Name) -> Text { @take_outbox(name).text }
 fn Village.reply(edit self, name: Name, line: Str) -> Text {
   _ = @news(name)
   :act(action) = command.parse(line) else panic("not an action")
-  @act(name, action)
+  @act(name, action, Clock.monotonic())
   @news(name)
 }
 
@@ -44,7 +44,7 @@ test "there's no move to make before a game starts" {
 
 test "a latecomer only watches, even under the name of a player who left" {
   var place = village_at_play(["ann", "bob"], 1)
-  place.leave("ann")
+  place.leave("ann", Clock.monotonic())
   name: Name = each("cy", "ann")
   place.join(name)
   expect place.news(name).contains("You can watch")
@@ -52,7 +52,7 @@ test "a latecomer only watches, even under the name of a player who left" {
   expect seen.contains("It's bob's turn") and not seen.contains("clue") and not seen.contains("?")
   expect place.reply(name, "pass") == "It isn't your turn.\n"
 
-  place.leave("bob")
+  place.leave("bob", Clock.monotonic())
   expect place.news(name).contains("The waterspout bursts")
   expect place.reply(name, "start").contains("Your clue")
 }
@@ -62,9 +62,9 @@ data Deal { order: List<Name>, poles: List<Height>, eye: Text }
 
 // Starts a game in the usual way, and passes every turn.
 fn Village.play_a_game(edit self) -> Deal {
-  @act("ann", :start)
-  fresh = @game else panic("no game started")
-  while @game?.player_to_move() is some(mover) { @act(mover, :pass) }
+  @act("ann", :start, Clock.monotonic())
+  fresh = @play?.game else panic("no game started")
+  while @play?.game.player_to_move() is some(mover) { @act(mover, :pass, Clock.monotonic()) }
 
   heard = @roll().map(name => @news(name))
   ending = heard[0].cut_text("The waterspout bursts over ").1 else panic("no burst")
@@ -99,10 +99,11 @@ type Step = come_or_go | look | pass | string(Square, Square, Mesh, Height?)
 fn Village.take_step(edit self, name: Name, step: Step) {
   if not @roll().has(name) { return @join(name) }
   match step {
-    :come_or_go => @leave(name)
-    :look => @act(name, :look)
-    :pass => @act(name, :pass)
-    :string(from, to, mesh, height) => @act(name, :string(Plan { from, to, mesh, height }))
+    :come_or_go => @leave(name, Clock.monotonic())
+    :look => @act(name, :look, Clock.monotonic())
+    :pass => @act(name, :pass, Clock.monotonic())
+    :string(from, to, mesh, height) =>
+      @act(name, :string(Plan { from, to, mesh, height }), Clock.monotonic())
   }
 }
 
@@ -110,8 +111,8 @@ fn Village.take_step(edit self, name: Name, step: Step) {
 fn lookalike_for_ann(original: Village, players: [Name]) -> Village {
   for seed in 100..1000 {
     other = village_at_play(players, seed)
-    if other.game?.clue_for("ann") == original.game?.clue_for("ann")
-        and other.game?.clue_for("bob") != original.game?.clue_for("bob") {
+    if other.play?.game.clue_for("ann") == original.play?.game.clue_for("ann")
+        and other.play?.game.clue_for("bob") != original.play?.game.clue_for("bob") {
       return other
     }
   }
@@ -130,7 +131,7 @@ test "until the burst, what a player hears depends on no secret but their own cl
   for (who, step) in steps {
     one.take_step(who.name, step)
     other.take_step(who.name, step)
-    if one.game is none { return }
+    if one.play is none { return }
     if one.roll().has("ann") { expect one.news("ann") == other.news("ann") }
   }
 }
@@ -139,7 +140,7 @@ test "whoever comes and goes, the player to move is there to do it" (steps: List
   var place = village_at_play(["ann", "bob"], 1)
   for (who, step) in steps {
     place.take_step(who.name, step)
-    playing = place.game else return
+    playing = place.play?.game else return
     expect playing.player_to_move() is some(mover) and place.roll().has(mover)
   }
 }
