@@ -114,7 +114,7 @@ spec fn Game.height_asked(self, plan: Plan) -> Height {
 
 // The net is tied to two rooftops, isn't too large for its mesh or too high for either pole, and
 // shares no square with another at its height.
-spec fn Game.is_legal(self, plan: Plan) -> Bool {
+pub spec fn Game.is_legal(self, plan: Plan) -> Bool {
   columns = (plan.from.column - plan.to.column).abs() + 1
   rows = (plan.from.row - plan.to.row).abs() + 1
   height = @height_asked(plan)

@@ -19,8 +19,40 @@ data Villager { name: Name, outbox: Outbox = Outbox.new() }
 // A game that's under way, and when the player to move runs out of time.
 data Play { game: Game, turn_ends: MonotonicTime }
 
-// A game is dropped as soon as it's over, so one that's here always has a player to move.
 pub type Village { villagers: List<Villager> = [], play: Play? = none }
+  // There are never too many for a game, and no two share a name, and so a clue.
+  claim @villagers.size <= 4
+  claim every j, later in @villagers {
+    every i in 0..j { @villagers[i].name != later.name }
+  }
+
+  // A game is dropped as soon as it's over, and never waits for someone who isn't here.
+  claim if @play is some(play) { not play.game.is_over() and @has_players_of(play.game) }
+
+  // Nothing gives the player to move more time, or starts their game again.
+  claim every method except [begin_turn, begin_game] {
+    if old @play is some(was) and @play is some(play) {
+      play.game.turns_taken > was.game.turns_taken
+        or (play.game.turns_taken == was.game.turns_taken and play.turn_ends == was.turn_ends)
+    }
+  }
+
+spec fn Village.has(self, name: Name) -> Bool {
+  any villager in @villagers { villager.name == name }
+}
+
+spec fn Village.has_players_of(self, playing: Game) -> Bool {
+  every name: Name {
+    if playing.is_playing(name) { @has(name) }
+  }
+}
+
+// The game has ended, or gone on to a later turn, which has two minutes from now.
+spec fn Village.has_ended_turn(self, was: Play, now: MonotonicTime) -> Bool {
+  if @play is some(play) {
+    play.game.turns_taken > was.game.turns_taken and play.turn_ends == now + 2m
+  }
+}
 
 pub type JoinRefusal = name_taken | village_full
 
@@ -29,6 +61,9 @@ pub fn Village.new() -> Village { Village {} }
 pub fn Village.is_empty(self) -> Bool { @villagers.is_empty() }
 
 pub fn Village.join(edit self, name: Name) {
+  claim succeeds == (not (old self).has(name) and (old @villagers).size < 4)
+  claim identical(@play, old @play)
+
   if @villagers.any(villager => villager.name == name) { fail JoinRefusal.name_taken }
   if @villagers.size >= max_villagers { fail JoinRefusal.village_full }
   @tell_everyone("{name} arrives.")
@@ -41,6 +76,15 @@ pub fn Village.join(edit self, name: Name) {
 }
 
 pub fn Village.leave(edit self, name: Name, now: MonotonicTime) {
+  claim every other: Name { @has(other) == ((old self).has(other) and other != name) }
+  claim if old @play is some(was) {
+    if was.game.player_to_move() == name {
+      @has_ended_turn(was, now)
+    } else {
+      @play is some(play) and play.game.turns_taken == was.game.turns_taken
+    }
+  }
+
   under_way = @play.take()
   @villagers.retain(villager => villager.name != name)
   @tell_everyone("{name} leaves.")
@@ -52,6 +96,18 @@ pub fn Village.leave(edit self, name: Name, now: MonotonicTime) {
 }
 
 pub fn Village.act(edit self, name: Name, action: Action, now: MonotonicTime) {
+  // A turn ends when its own player passes or asks for a legal net. Nothing else touches the game.
+  claim if old @play is some(was) {
+    if was.game.player_to_move() == name
+        and (action is :pass or (action is :string(plan) and was.game.is_legal(plan))) {
+      @has_ended_turn(was, now)
+    } else {
+      identical(@play, old @play)
+    }
+  }
+
+  claim if old @play is none and @play is some(play) { play.turn_ends == now + 2m }
+
   match action {
     :start => @start(name, now)
     :string(plan) => @string(name, plan, now)
@@ -65,19 +121,29 @@ pub fn Village.is_turn_overdue(self, now: MonotonicTime) -> Bool {
 }
 
 pub fn Village.pass_if_overdue(edit self, now: MonotonicTime) {
+  claim if old @play is some(was) and now >= was.turn_ends {
+    @has_ended_turn(was, now)
+  } else {
+    identical(self, old self)
+  }
+
   if not @is_turn_overdue(now) { return }
   name = @play?.game.player_to_move() else panic("only a turn has a deadline")
   @tell_everyone("{name} is out of time.")
   @pass(name, now)
 }
 
-pub fn Village.has_output(self, name: Name) -> Bool { @villager(name).outbox.text != "" }
-
-pub fn Village.take_outbox(edit self, name: Name) -> Outbox {
-  replace(edit @villager(name).outbox, Outbox.new())
+pub fn Village.has_output(self, name: Name) -> Bool {
+  @villagers[@position_of(name)].outbox.text != ""
 }
 
-pub fn Village.tell(edit self, name: Name, message: Str) { @villager(name).outbox.add(message) }
+pub fn Village.take_outbox(edit self, name: Name) -> Outbox {
+  replace(edit @villagers[@position_of(name)].outbox, Outbox.new())
+}
+
+pub fn Village.tell(edit self, name: Name, message: Str) {
+  @villagers[@position_of(name)].outbox.add(message)
+}
 
 fn Village.start(edit self, name: Name, now: MonotonicTime) {
   // The spout comes from a fresh seed, which is one of too many to try.
@@ -95,6 +161,8 @@ fn Village.start(edit self, name: Name, now: MonotonicTime) {
 fn fresh_seed() -> Int { Random.below(Int.max_value()) }
 
 fn Village.begin_game(edit self, take fresh: Game, now: MonotonicTime) {
+  proved require @has_players_of(fresh)
+
   @tell_everyone("A waterspout is coming! Order of play: {fresh.players().join(", ")}.")
   for name in @roll() {
     // The first player gets theirs with their turn.
@@ -125,6 +193,13 @@ fn Village.look(edit self, name: Name) {
 
 // Tells everyone whose turn it is now, or ends the game if there are no turns left.
 fn Village.begin_turn(edit self, take playing: Game, now: MonotonicTime) {
+  proved require @has_players_of(playing)
+  claim if @play is some(play) {
+    identical(play.game, playing) and play.turn_ends == now + 2m
+  } else {
+    playing.is_over()
+  }
+
   if playing.burst() is some((burst, after)) {
     @tell_everyone("The waterspout bursts over {burst.eye.name()}, and it rains fish!")
     @tell_everyone(chart.after_the_storm(burst.shower, playing.rigging))
@@ -148,8 +223,8 @@ fn Village.tell_everyone(edit self, message: Str) {
 
 fn Village.roll(self) -> List<Name> { @villagers.map(villager => villager.name) }
 
-fn Village.villager(self, name: Name) -> edit Villager {
-  @villagers.first_where(villager => villager.name == name)
+fn Village.position_of(self, name: Name) -> Size {
+  @villagers.find_where(villager => villager.name == name)
     else panic("a villager stays until their connection ends")
 }
 
