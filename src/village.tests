@@ -92,54 +92,98 @@ test "the poles and the order of play say nothing about the spout" {
   expect Set.of(deals.map(deal => deal.eye)).size > 10
 }
 
-type Who = ann | bob | cy
-type Step = come_or_go | look | pass | string(Square, Square, Mesh, Height?)
+// There's one too many for the village. A net's corners are close, so that it's often legal.
+type Who = ann | bob | cy | di | ed
+type Near = Int where 2 <= it <= 5
 
-// Someone who's away joins instead, whatever the step.
-fn Village.take_step(edit self, name: Name, step: Step) {
-  if not @roll().has(name) { return @join(name) }
+type Step =
+  | come_or_go
+  | start
+  | look
+  | pass
+  | dawdle
+  | string(Near, Near, Near, Near, Mesh, Height?)
+
+// Someone who's away asks to join instead, whatever the step.
+fn Village.take_step(edit self, name: Name, step: Step, now: MonotonicTime) {
+  if not @roll().has(name) {
+    return @join(name) catch _ {}
+  }
+
   match step {
-    :come_or_go => @leave(name, Clock.monotonic())
-    :look => @act(name, :look, Clock.monotonic())
-    :pass => @act(name, :pass, Clock.monotonic())
-    :string(from, to, mesh, height) =>
-      @act(name, :string(Plan { from, to, mesh, height }), Clock.monotonic())
+    :come_or_go => @leave(name, now)
+    :start => @act(name, :start, now)
+    :look => @act(name, :look, now)
+    :pass => @act(name, :pass, now)
+    :dawdle => @pass_if_overdue(now + turn_time)
+    :string(left, top, right, bottom, mesh, height) => {
+      (from, to) = (Square { column: left, row: top }, Square { column: right, row: bottom })
+      @act(name, :string(Plan { from, to, mesh, height }), now)
+    }
   }
 }
 
-// A game in which ann has the same clue as in this one, but the spout and bob's clue differ.
-fn lookalike_for_ann(original: Village, players: [Name]) -> Village {
-  for seed in 100..1000 {
-    other = village_at_play(players, seed)
-    if other.play?.game.clue_for("ann") == original.play?.game.clue_for("ann")
-        and other.play?.game.clue_for("bob") != original.play?.game.clue_for("bob") {
-      return other
+// Starts a game in the usual way, but with these seeds.
+fn started(players: [Name], public_seed: Int, secret_seed: Int, now: MonotonicTime) -> Village {
+  var place = village_of(players)
+  Random.below.answer_next(public_seed)
+  Random.below.answer_next(secret_seed)
+  place.act(players[0], :start, now)
+  place
+}
+
+fn eye_of(take playing: Game) -> Square {
+  while playing.player_to_move() is some(mover) {
+    playing.pass(mover) catch _ { never }
+  }
+
+  (playing.burst() else panic("the game is over")).0.eye
+}
+
+// A secret seed that gives the viewer the same clue, but moves the spout and changes every other
+// clue.
+fn lookalike_seed(original: Game, viewer: Name) -> Int {
+  players = original.players()
+  for seed in 0..10_000 {
+    other = Game.new(players, original.roofs, seed)
+    if players.all(name => (other.clue_for(name) == original.clue_for(name)) == (name == viewer))
+        and eye_of(other) != eye_of(original) {
+      return seed
     }
   }
 
-  panic("no seed gives ann the same clue")
+  panic("no seed gives {viewer} the same clue")
 }
 
-test "until the burst, what a player hears depends on no secret but their own clue" (
+// The viewer is a player in any seat, or someone who comes later to watch.
+test "until the burst, what anyone hears depends on no secret but their own clue" (
+  last_player: Who,
+  viewer: Who,
+  seeds: (u16, u16),
   steps: List<(Who, Step)>,
 ) {
-  players: List<Name> = ["ann", "bob", "cy"]
-  var one = village_at_play(players, 1)
-  var other = lookalike_for_ann(one, players)
-  expect one.news("ann") == other.news("ann")
-  expect one.news("bob") != other.news("bob")
-  for (who, step) in steps {
-    one.take_step(who.name, step)
-    other.take_step(who.name, step)
+  now = Clock.monotonic()
+  players: List<Name> = Who.all[..min(Int(last_player) + 1, 4)].map(who => who.name)
+  var one = started(players, seeds.0, seeds.1, now)
+  original = one.play?.game else panic("no game started")
+  var other = started(players, seeds.0, lookalike_seed(original, viewer.name), now)
+  for name in players {
+    expect (one.news(name) == other.news(name)) == (name == viewer.name)
+  }
+
+  for (who, step) in steps + [(viewer, :look), (viewer, :look)] {
+    one.take_step(who.name, step, now)
+    other.take_step(who.name, step, now)
+    expect (one.play is none) == (other.play is none)
     if one.play is none { return }
-    if one.roll().has("ann") { expect one.news("ann") == other.news("ann") }
+    if one.roll().has(viewer.name) { expect one.news(viewer.name) == other.news(viewer.name) }
   }
 }
 
 test "whoever comes and goes, the player to move is there to do it" (steps: List<(Who, Step)>) {
   var place = village_at_play(["ann", "bob"], 1)
   for (who, step) in steps {
-    place.take_step(who.name, step)
+    place.take_step(who.name, step, Clock.monotonic())
     playing = place.play?.game else return
     expect playing.player_to_move() is some(mover) and place.roll().has(mover)
   }
