@@ -1,4 +1,6 @@
 // One waterspout's game: whose turn it is, which nets may be strung, and who may know what.
+part game_secrecy
+
 import random
 import ./grid { Area, Square }
 import ./names { Name }

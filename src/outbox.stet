@@ -2,15 +2,19 @@
 
 pub const max_size = 32 << 10
 
+const goodbye = "You fell too far behind. Goodbye.\n"
+
 // If `is_last` is set, the connection ends once `text` has been sent.
 pub type Outbox { pub readonly text: Text = "", pub readonly is_last: Bool = false }
+  // A client that stops reading costs at most 32 KB, and a goodbye.
+  claim @text.size <= (32 << 10) + if @is_last { goodbye.size } else { 0 }
 
 pub fn Outbox.new() -> Outbox { Outbox {} }
 
 pub fn Outbox.add(edit self, message: Str) {
   if @is_last { return }
   @is_last = @text.size + message.size >= max_size
-  @text.add(if @is_last { "You fell too far behind. Goodbye.\n" } else { "{message}\n" })
+  @text.add(if @is_last { goodbye } else { "{message}\n" })
 }
 
 test "a client that falls too far behind is told so, and then nothing more" {

@@ -1,4 +1,6 @@
 // The people in one village, the game that they're playing, and what each of them is told.
+part village_secrecy, village_news
+
 import random
 import ./chart
 import ./command { Action }
@@ -86,8 +88,7 @@ pub fn Village.leave(edit self, name: Name, now: MonotonicTime) {
   }
 
   under_way = @play.take()
-  @villagers.retain(villager => villager.name != name)
-  @tell_everyone("{name} leaves.")
+  @see_off(name)
 
   var play = under_way else return
   was_to_move = play.game.player_to_move() == name
@@ -142,6 +143,8 @@ pub fn Village.take_outbox(edit self, name: Name) -> Outbox {
 }
 
 pub fn Village.tell(edit self, name: Name, message: Str) {
+  claim one_hears(old @villagers, @villagers, name, message)
+
   @villagers[@position_of(name)].outbox.add(message)
 }
 
@@ -164,12 +167,17 @@ fn Village.begin_game(edit self, take fresh: Game, now: MonotonicTime) {
   proved require @has_players_of(fresh)
 
   @tell_everyone("A waterspout is coming! Order of play: {fresh.players().join(", ")}.")
-  for name in @roll() {
-    // The first player gets theirs with their turn.
-    if fresh.player_to_move() != name { @tell(name, view(fresh, name)) }
-  }
-
+  @show_new_game(fresh)
   @begin_turn(fresh, now)
+}
+
+// The first player gets their map with their turn.
+fn Village.show_new_game(edit self, fresh: Game) {
+  claim others_see(old @villagers, @villagers, fresh)
+
+  for edit villager in @villagers {
+    if fresh.player_to_move() != villager.name { villager.outbox.add(view(fresh, villager.name)) }
+  }
 }
 
 fn Village.string(edit self, name: Name, plan: Plan, now: MonotonicTime) {
@@ -200,6 +208,8 @@ fn Village.begin_turn(edit self, take playing: Game, now: MonotonicTime) {
     playing.is_over()
   }
 
+  claim if not playing.is_over() { all_hear_of_turn(old @villagers, @villagers, playing) }
+
   if playing.burst() is some((burst, after)) {
     @tell_everyone("The waterspout bursts over {burst.eye.name()}, and it rains fish!")
     @tell_everyone(chart.after_the_storm(burst.shower, playing.rigging))
@@ -209,16 +219,23 @@ fn Village.begin_turn(edit self, take playing: Game, now: MonotonicTime) {
     return
   }
 
-  for name in @roll() {
-    if playing.player_to_move() == name { @tell(name, view(playing, name)) }
-    @tell(name, whose_turn(playing, name))
-  }
-
+  for edit villager in @villagers { villager.outbox.add(turn_news(playing, villager.name)) }
   @play = Play { game: playing, turn_ends: now + turn_time }
 }
 
 fn Village.tell_everyone(edit self, message: Str) {
+  claim all_hear(old @villagers, @villagers, message)
+
   for edit villager in @villagers { villager.outbox.add(message) }
+}
+
+fn Village.see_off(edit self, name: Name) {
+  proved require @play is none
+  claim others_hear_goodbye(old @villagers, @villagers, name)
+  claim every other: Name { @has(other) == ((old self).has(other) and other != name) }
+
+  @villagers.retain(villager => villager.name != name)
+  @tell_everyone("{name} leaves.")
 }
 
 fn Village.roll(self) -> List<Name> { @villagers.map(villager => villager.name) }
@@ -235,6 +252,12 @@ fn view(playing: Game, name: Name) -> Text {
   known = clue else return map
   suspects = known.suspects().map(square => square.name()).join(" ")
   "{map}\nYour clue: {known.bearing.omen}.\nThe spout will burst over one of {suspects}."
+}
+
+// What a villager is told when a turn begins.
+fn turn_news(playing: Game, name: Name) -> Text {
+  turn = whose_turn(playing, name)
+  if playing.player_to_move() == name { "{view(playing, name)}\n{turn}" } else { turn }
 }
 
 fn whose_turn(playing: Game, listener: Name) -> Text {

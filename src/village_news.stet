@@ -1,0 +1,186 @@
+// For village_secrecy.stet: what each way of telling villagers something does to their outboxes,
+// and a lemma for each, that a viewer who has heard the same in two villages still has afterward.
+// The specs are opaque so that a proof steps through them by those lemmas, which is far quicker.
+part of village
+
+spec fn have_heard_the_same(ones: [Villager], others: [Villager], viewer: Name) -> Bool {
+  opaque
+  ones.size == others.size and every i, one in ones {
+    one.name == others[i].name and (one.name != viewer or one.outbox == others[i].outbox)
+  }
+}
+
+// A claim can't call a method that edits, so this adds to a copy.
+fn added(take outbox: Outbox, message: Str) -> Outbox {
+  claim never panics
+  claim terminates
+
+  outbox.add(message)
+  outbox
+}
+
+spec fn all_hear(before: [Villager], after: [Villager], message: Str) -> Bool {
+  opaque
+  after.size == before.size and every i, was in before {
+    after[i].name == was.name and after[i].outbox == added(was.outbox, message)
+  }
+}
+
+spec fn one_hears(before: [Villager], after: [Villager], name: Name, message: Str) -> Bool {
+  opaque
+  after.size == before.size and every i, was in before {
+    after[i].name == was.name
+      and after[i].outbox == if was.name == name { added(was.outbox, message) } else { was.outbox }
+  }
+}
+
+spec fn all_hear_of_turn(before: [Villager], after: [Villager], playing: Game) -> Bool {
+  opaque
+  after.size == before.size and every i, was in before {
+    after[i].name == was.name
+      and turn_news(playing, was.name) returns _
+      and after[i].outbox == added(was.outbox, turn_news(playing, was.name))
+  }
+}
+
+// Everyone but the first player is shown the map.
+spec fn others_see(before: [Villager], after: [Villager], fresh: Game) -> Bool {
+  opaque
+  after.size == before.size and every i, was in before {
+    after[i].name == was.name
+      and if fresh.player_to_move() == was.name {
+        after[i].outbox == was.outbox
+      } else {
+        view(fresh, was.name) returns _
+          and after[i].outbox == added(was.outbox, view(fresh, was.name))
+      }
+  }
+}
+
+spec fn others_hear_goodbye(before: [Villager], after: [Villager], name: Name) -> Bool {
+  opaque
+  all_hear(before.filter(one => one.name != name), after, "{name} leaves.")
+}
+
+// All that a game gives the viewer to read is the same in both.
+proof fn views_agree(one: Game, other: Game, viewer: Name) {
+  require one.looks_like(other, viewer)
+  claim one.clue_for(viewer) == other.clue_for(viewer)
+  claim one.player_to_move() == other.player_to_move()
+  claim one.players() == other.players()
+  claim if view(one, viewer) returns a and view(other, viewer) returns b { a == b }
+  claim if whose_turn(one, viewer) returns a and whose_turn(other, viewer) returns b { a == b }
+  claim if turn_news(one, viewer) returns a and turn_news(other, viewer) returns b { a == b }
+}
+
+proof fn news_agrees(
+  a: [Villager],
+  b: [Villager],
+  next_a: [Villager],
+  next_b: [Villager],
+  viewer: Name,
+  message: Str,
+  twin: Str,
+) {
+  about have_heard_the_same(a, b, viewer), all_hear(a, next_a, message), all_hear(b, next_b, twin)
+  claim if have_heard_the_same(a, b, viewer)
+      and all_hear(a, next_a, message)
+      and all_hear(b, next_b, twin)
+      and message == twin {
+    have_heard_the_same(next_a, next_b, viewer)
+  }
+}
+
+proof fn replies_agree(
+  a: [Villager],
+  b: [Villager],
+  next_a: [Villager],
+  next_b: [Villager],
+  viewer: Name,
+  name: Name,
+  message: Str,
+  twin: Str,
+) {
+  about have_heard_the_same(a, b, viewer),
+    one_hears(a, next_a, name, message),
+    one_hears(b, next_b, name, twin)
+  claim if have_heard_the_same(a, b, viewer)
+      and one_hears(a, next_a, name, message)
+      and one_hears(b, next_b, name, twin)
+      and (name != viewer or message == twin) {
+    have_heard_the_same(next_a, next_b, viewer)
+  }
+}
+
+proof fn turns_agree(
+  a: [Villager],
+  b: [Villager],
+  next_a: [Villager],
+  next_b: [Villager],
+  viewer: Name,
+  playing: Game,
+  twin: Game,
+) {
+  about have_heard_the_same(a, b, viewer),
+    all_hear_of_turn(a, next_a, playing),
+    all_hear_of_turn(b, next_b, twin)
+  claim if have_heard_the_same(a, b, viewer)
+      and all_hear_of_turn(a, next_a, playing)
+      and all_hear_of_turn(b, next_b, twin)
+      and playing.looks_like(twin, viewer) {
+    have_heard_the_same(next_a, next_b, viewer)
+  }
+
+  if playing.looks_like(twin, viewer) { views_agree(playing, twin, viewer) }
+}
+
+proof fn first_maps_agree(
+  a: [Villager],
+  b: [Villager],
+  next_a: [Villager],
+  next_b: [Villager],
+  viewer: Name,
+  playing: Game,
+  twin: Game,
+) {
+  about have_heard_the_same(a, b, viewer),
+    others_see(a, next_a, playing),
+    others_see(b, next_b, twin)
+  claim if have_heard_the_same(a, b, viewer)
+      and others_see(a, next_a, playing)
+      and others_see(b, next_b, twin)
+      and playing.looks_like(twin, viewer) {
+    have_heard_the_same(next_a, next_b, viewer)
+  }
+
+  if playing.looks_like(twin, viewer) { views_agree(playing, twin, viewer) }
+}
+
+proof fn those_who_stay_agree(
+  a: [Villager],
+  b: [Villager],
+  next_a: [Villager],
+  next_b: [Villager],
+  viewer: Name,
+  name: Name,
+) {
+  about have_heard_the_same(a, b, viewer),
+    others_hear_goodbye(a, next_a, name),
+    others_hear_goodbye(b, next_b, name)
+  claim if have_heard_the_same(a, b, viewer)
+      and others_hear_goodbye(a, next_a, name)
+      and others_hear_goodbye(b, next_b, name) {
+    have_heard_the_same(next_a, next_b, viewer)
+  }
+
+  if have_heard_the_same(a, b, viewer) { filters_agree(a, b, viewer, name) }
+}
+
+proof fn filters_agree(ones: [Villager], others: [Villager], viewer: Name, name: Name) {
+  require have_heard_the_same(ones, others, viewer)
+  claim have_heard_the_same(
+    ones.filter(one => one.name != name),
+    others.filter(one => one.name != name),
+    viewer,
+  )
+}

@@ -1,0 +1,221 @@
+// Proves that until the burst, what a villager is told depends on no secret but their own clue.
+// It runs two villages side by side, whose spouts and other clues may differ in any way. They look
+// alike when the game begins, and whatever happens next, they still do. Nothing calls this code.
+// A new way to change a village needs a function here too.
+part of village
+
+// The same people are in both, the viewer has been told the same, and their games look alike.
+spec fn Village.looks_like(self, other: Village, viewer: Name) -> Bool {
+  have_heard_the_same(@villagers, other.villagers, viewer)
+    and (@play is none) == (other.play is none)
+    and if @play is some(play) and other.play is some(twin) {
+      play.turn_ends == twin.turn_ends and play.game.looks_like(twin.game, viewer)
+    }
+}
+
+// The burst ends the secrets, and comes at the same moment in both.
+spec fn burst_together_or_look_alike(one: Village, other: Village, viewer: Name) -> Bool {
+  (one.play is none and other.play is none) or one.looks_like(other, viewer)
+}
+
+pub fn beginning_keeps_secrets(
+  edit one: Village,
+  edit other: Village,
+  viewer: Name,
+  fresh: Game,
+  twin: Game,
+  now: MonotonicTime,
+) -> ProofOnly<Bool> fails nothing {
+  proved require one.looks_like(other, viewer) and fresh.looks_like(twin, viewer)
+  proved require one.has_players_of(fresh) and other.has_players_of(twin)
+  claim result
+
+  proof views_agree(fresh, twin, viewer)
+  one.begin_game(fresh, now)
+  other.begin_game(twin, now)
+  proof_only(burst_together_or_look_alike(one, other, viewer))
+}
+
+pub fn joining_keeps_secrets(
+  edit one: Village,
+  edit other: Village,
+  viewer: Name,
+  name: Name,
+) -> ProofOnly<Bool> fails nothing {
+  proved require one.looks_like(other, viewer)
+  claim result
+
+  is_same_answer = refusal_to_join(edit one, name) == refusal_to_join(edit other, name)
+  proof_only(is_same_answer and one.looks_like(other, viewer))
+}
+
+fn refusal_to_join(edit place: Village, name: Name) -> JoinRefusal? {
+  place.join(name) catch refusal { return refusal }
+  none
+}
+
+pub fn leaving_keeps_secrets(
+  edit one: Village,
+  edit other: Village,
+  viewer: Name,
+  name: Name,
+  now: MonotonicTime,
+) -> ProofOnly<Bool> fails nothing {
+  proved require one.looks_like(other, viewer)
+  claim result
+
+  proof if one.play is some(a) and other.play is some(b) {
+    views_agree(a.game, b.game, viewer)
+    game.leaving_looks_alike(a.game, b.game, viewer, name)
+  }
+
+  one.leave(name, now)
+  other.leave(name, now)
+  prove (one.play is none) == (other.play is none)
+  prove if one.play is some(a) and other.play is some(b) {
+    a.turn_ends == b.turn_ends and a.game.looks_like(b.game, viewer)
+  }
+
+  prove if one.play is not none { have_heard_the_same(one.villagers, other.villagers, viewer) }
+  proof_only(burst_together_or_look_alike(one, other, viewer))
+}
+
+// Each action has a proof of its own, since one for all four is too long a search.
+pub fn acting_keeps_secrets(
+  edit one: Village,
+  edit other: Village,
+  viewer: Name,
+  name: Name,
+  action: Action,
+  now: MonotonicTime,
+) -> ProofOnly<Bool> fails nothing {
+  proved require one.looks_like(other, viewer) and one.play is not none
+  claim result
+
+  match action {
+    :start => starting_keeps_secrets(edit one, edit other, viewer, name, now)
+    :look => looking_keeps_secrets(edit one, edit other, viewer, name, now)
+    :pass => passing_keeps_secrets(edit one, edit other, viewer, name, now)
+    :string(plan) => stringing_keeps_secrets(edit one, edit other, viewer, name, plan, now)
+  }
+}
+
+fn starting_keeps_secrets(
+  edit one: Village,
+  edit other: Village,
+  viewer: Name,
+  name: Name,
+  now: MonotonicTime,
+) -> ProofOnly<Bool> fails nothing {
+  proved require one.looks_like(other, viewer) and one.play is not none
+  claim result
+
+  one.act(name, :start, now)
+  other.act(name, :start, now)
+  proof_only(burst_together_or_look_alike(one, other, viewer))
+}
+
+fn looking_keeps_secrets(
+  edit one: Village,
+  edit other: Village,
+  viewer: Name,
+  name: Name,
+  now: MonotonicTime,
+) -> ProofOnly<Bool> fails nothing {
+  proved require one.looks_like(other, viewer) and one.play is not none
+  claim result
+
+  proof if one.play is some(a) and other.play is some(b) { views_agree(a.game, b.game, viewer) }
+  one.act(name, :look, now)
+  other.act(name, :look, now)
+  proof_only(burst_together_or_look_alike(one, other, viewer))
+}
+
+fn passing_keeps_secrets(
+  edit one: Village,
+  edit other: Village,
+  viewer: Name,
+  name: Name,
+  now: MonotonicTime,
+) -> ProofOnly<Bool> fails nothing {
+  proved require one.looks_like(other, viewer) and one.play is not none
+  claim result
+
+  proof if one.play is some(a) and other.play is some(b) {
+    views_agree(a.game, b.game, viewer)
+    game.passing_looks_alike(a.game, b.game, viewer, name)
+  }
+
+  one.act(name, :pass, now)
+  other.act(name, :pass, now)
+  proof_only(burst_together_or_look_alike(one, other, viewer))
+}
+
+fn stringing_keeps_secrets(
+  edit one: Village,
+  edit other: Village,
+  viewer: Name,
+  name: Name,
+  plan: Plan,
+  now: MonotonicTime,
+) -> ProofOnly<Bool> fails nothing {
+  proved require one.looks_like(other, viewer) and one.play is not none
+  claim result
+
+  proof if one.play is some(a) and other.play is some(b) {
+    views_agree(a.game, b.game, viewer)
+    game.stringing_looks_alike(a.game, b.game, viewer, name, plan)
+  }
+
+  one.act(name, :string(plan), now)
+  other.act(name, :string(plan), now)
+  proof_only(burst_together_or_look_alike(one, other, viewer))
+}
+
+pub fn waiting_keeps_secrets(
+  edit one: Village,
+  edit other: Village,
+  viewer: Name,
+  now: MonotonicTime,
+) -> ProofOnly<Bool> fails nothing {
+  proved require one.looks_like(other, viewer)
+  claim result
+
+  proof if one.play is some(a) and other.play is some(b) and a.game.player_to_move() is some(name) {
+    views_agree(a.game, b.game, viewer)
+    game.passing_looks_alike(a.game, b.game, viewer, name)
+  }
+
+  one.pass_if_overdue(now)
+  other.pass_if_overdue(now)
+  proof_only(burst_together_or_look_alike(one, other, viewer))
+}
+
+// `message` is a reply that doesn't come from the game, such as the rules.
+pub fn talking_keeps_secrets(
+  edit one: Village,
+  edit other: Village,
+  viewer: Name,
+  name: Name,
+  message: Str,
+) -> ProofOnly<Bool> fails nothing {
+  proved require one.looks_like(other, viewer)
+  claim result
+
+  one.tell(name, message)
+  other.tell(name, message)
+  proof_only(one.looks_like(other, viewer))
+}
+
+pub fn sending_keeps_secrets(
+  edit one: Village,
+  edit other: Village,
+  viewer: Name,
+  name: Name,
+) -> ProofOnly<Bool> fails nothing {
+  proved require one.looks_like(other, viewer)
+  claim result
+
+  is_same_output = one.take_outbox(name) == other.take_outbox(name)
+  proof_only((is_same_output or name != viewer) and one.looks_like(other, viewer))
+}
