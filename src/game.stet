@@ -215,3 +215,25 @@ fn skip_empty_seats(seats: [Seat], from: Size) -> Size {
   while turn < turns_each * seats.size and seats[turn % seats.size].has_left { turn += 1 }
   turn
 }
+
+// A claim can't call a method that edits, so these make each move on a copy.
+pub fn after_passing(take playing: Game, name: Name) -> Game {
+  playing.pass(name) catch _ {}
+  playing
+}
+
+pub fn after_leaving(take playing: Game, name: Name) -> Game {
+  playing.leave(name)
+  playing
+}
+
+pub type Answer = strung(Net) | refused(Refusal)
+pub data Stringing { game: Game, answer: Answer }
+
+pub fn after_stringing(take playing: Game, name: Name, plan: Plan) -> Stringing {
+  net = playing.string(name, plan) catch refusal {
+    return Stringing { game: playing, answer: :refused(refusal) }
+  }
+
+  Stringing { game: playing, answer: :strung(net) }
+}

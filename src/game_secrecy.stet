@@ -68,25 +68,3 @@ proof fn same_turn_follows(one: Game, other: Game, turn: Int) {
     one.seats[other.turns_taken % one.seats.size].has_left
   }
 }
-
-// A claim can't call a method that edits, so these make each move on a copy.
-pub fn after_passing(take playing: Game, name: Name) -> Game {
-  playing.pass(name) catch _ {}
-  playing
-}
-
-pub fn after_leaving(take playing: Game, name: Name) -> Game {
-  playing.leave(name)
-  playing
-}
-
-pub type Answer = strung(Net) | refused(Refusal)
-pub data Stringing { game: Game, answer: Answer }
-
-pub fn after_stringing(take playing: Game, name: Name, plan: Plan) -> Stringing {
-  net = playing.string(name, plan) catch refusal {
-    return Stringing { game: playing, answer: :refused(refusal) }
-  }
-
-  Stringing { game: playing, answer: :strung(net) }
-}

@@ -49,11 +49,14 @@ spec fn Village.has_players_of(self, playing: Game) -> Bool {
   }
 }
 
-// The game has ended, or gone on to a later turn, which has two minutes from now.
-spec fn Village.has_ended_turn(self, was: Play, now: MonotonicTime) -> Bool {
-  if @play is some(play) {
-    play.game.turns_taken > was.game.turns_taken and play.turn_ends == now + 2m
-  }
+// The game has become `next`, and either that's over or its new turn has two minutes from now.
+spec fn Village.has_ended_turn(self, was: Play, next: Game, now: MonotonicTime) -> Bool {
+  next.turns_taken > was.game.turns_taken
+    and if @play is some(play) {
+      identical(play.game, next) and play.turn_ends == now + 2m
+    } else {
+      next.is_over()
+    }
 }
 
 pub type JoinRefusal = name_taken | village_full
@@ -80,10 +83,13 @@ pub fn Village.join(edit self, name: Name) {
 pub fn Village.leave(edit self, name: Name, now: MonotonicTime) {
   claim every other: Name { @has(other) == ((old self).has(other) and other != name) }
   claim if old @play is some(was) {
+    spec next = game.after_leaving(was.game, name)
     if was.game.player_to_move() == name {
-      @has_ended_turn(was, now)
+      @has_ended_turn(was, next, now)
     } else {
-      @play is some(play) and play.game.turns_taken == was.game.turns_taken
+      @play is some(play)
+        and identical(play.game, next)
+        and next.turns_taken == was.game.turns_taken
     }
   }
 
@@ -99,9 +105,11 @@ pub fn Village.leave(edit self, name: Name, now: MonotonicTime) {
 pub fn Village.act(edit self, name: Name, action: Action, now: MonotonicTime) {
   // A turn ends when its own player passes or asks for a legal net. Nothing else touches the game.
   claim if old @play is some(was) {
-    if was.game.player_to_move() == name
-        and (action is :pass or (action is :string(plan) and was.game.is_legal(plan))) {
-      @has_ended_turn(was, now)
+    spec is_their_turn = was.game.player_to_move() == name
+    if is_their_turn and action is :pass {
+      @has_ended_turn(was, game.after_passing(was.game, name), now)
+    } else if is_their_turn and action is :string(plan) and was.game.is_legal(plan) {
+      @has_ended_turn(was, game.after_stringing(was.game, name, plan).game, now)
     } else {
       identical(@play, old @play)
     }
@@ -123,7 +131,8 @@ pub fn Village.is_turn_overdue(self, now: MonotonicTime) -> Bool {
 
 pub fn Village.pass_if_overdue(edit self, now: MonotonicTime) {
   claim if old @play is some(was) and now >= was.turn_ends {
-    @has_ended_turn(was, now)
+    was.game.player_to_move() is some(name)
+      and @has_ended_turn(was, game.after_passing(was.game, name), now)
   } else {
     identical(self, old self)
   }
