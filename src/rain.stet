@@ -6,13 +6,37 @@ import ./nets { Net, Rigging }
 // `load` is every fish that reached the net and didn't slip through. A torn net dumped them all.
 pub data Haul { net: Net, load: List<Fish>, is_torn: Bool }
 
-// There's a haul for each net, from the highest down.
-pub data Aftermath { hauls: List<Haul>, ground: List<Fish> }
+// What became of a shower. Its fields are read-only, so that the report can rely on these rules.
+pub type Aftermath {
+  pub readonly shower: List<Fish>,
+  pub readonly hauls: List<Haul>,
+  pub readonly ground: List<Fish>,
+}
+  // The hauls go from the highest net down.
+  claim every j, lower in @hauls {
+    every i in 0..j {
+      @hauls[i].net.height >= lower.net.height and not @hauls[i].net.tangles_with(lower.net)
+    }
+  }
+
+  // Every fish ends in exactly one net or on the ground.
+  claim every one: Fish {
+    count_in_nets(@hauls, one) + @ground.count_of(one) == @shower.count_of(one)
+  }
+
+  // A fish stops at the highest intact net beneath it whose mesh is fine enough.
+  claim every haul in @hauls { haul.load == caught_by(haul.net, @hauls, @shower) }
+  claim @ground == @shower.filter(one => falls_to(@hauls, 0, one))
+
+  // A net tears when its load exceeds its strength, and only then.
+  claim every haul in @hauls {
+    haul.is_torn == (haul.load.sum(one => one.species.kilograms) > haul.net.mesh.strength)
+  }
 
 spec fn keeps(haul: Haul, falling: Fish) -> Bool { not haul.is_torn and haul.net.can_stop(falling) }
 
 // No intact net above this height can stop the fish. The ground is at 0.
-spec fn falls_to(hauls: [Haul], height: Int, falling: Fish) -> Bool {
+pub spec fn falls_to(hauls: [Haul], height: Int, falling: Fish) -> Bool {
   every haul in hauls { haul.net.height <= height or not keeps(haul, falling) }
 }
 
@@ -25,21 +49,7 @@ spec fn count_in_nets(hauls: [Haul], one: Fish) -> Int {
 }
 
 pub fn fall(shower: [Fish], rigging: Rigging) -> Aftermath {
-  claim result.hauls.map(haul => haul.net) == rigging.nets
-
-  // Every fish ends in exactly one net or on the ground.
-  claim every one: Fish {
-    count_in_nets(result.hauls, one) + result.ground.count_of(one) == shower.count_of(one)
-  }
-
-  // A fish stops at the highest intact net beneath it whose mesh is fine enough.
-  claim every haul in result.hauls { haul.load == caught_by(haul.net, result.hauls, shower) }
-  claim result.ground == shower.filter(one => falls_to(result.hauls, 0, one))
-
-  // A net tears when its load exceeds its strength, and only then.
-  claim every haul in result.hauls {
-    haul.is_torn == (haul.load.sum(one => one.species.kilograms) > haul.net.mesh.strength)
-  }
+  claim result.shower == shower and result.hauls.map(haul => haul.net) == rigging.nets
 
   var hauls = List<Haul>(), falling = copy shower
   for at, net in rigging.nets {
@@ -55,7 +65,7 @@ pub fn fall(shower: [Fish], rigging: Rigging) -> Aftermath {
     hauls.push(haul)
   }
 
-  Aftermath { hauls, ground: falling }
+  Aftermath { shower, hauls, ground: falling }
 }
 
 // A net that hangs no higher than the others gets what they left, and takes nothing from them.

@@ -5,7 +5,7 @@ import ./samples { net, rigging, shoal }
 
 test "with no nets, every fish lands on the ground" {
   shower = shoal(2, :cod, "A1")
-  expect fall(shower, rigging([])) == Aftermath { hauls: [], ground: shower }
+  expect fall(shower, rigging([])) == Aftermath { shower, hauls: [], ground: shower }
 }
 
 test "the high net catches first, and small fish slip through to the one below" {

@@ -21,7 +21,7 @@ fn net_story(after: Aftermath, at: Size) -> List<Text> {
 
   if haul.is_torn {
     lines.push("  It TEARS, since it can bear only {haul.net.mesh.strength} kg!")
-    for spill in spills(after.hauls, at) { lines.push("  {describe_spill(spill)}") }
+    for spill in spills(after, at) { lines.push("  {describe_spill(spill)}") }
   } else if not haul.load.is_empty() {
     lines.push("  It holds for {haul.net.owner}.")
   }
@@ -31,20 +31,68 @@ fn net_story(after: Aftermath, at: Size) -> List<Text> {
 
 // The fish that met the net at this position, but were too small for it.
 fn slipped_through(after: Aftermath, at: Size) -> List<Fish> {
+  require at < after.hauls.size
+  claim result == after.shower.filter(one => {
+    net = after.hauls[at].net
+    net.area.covers(one.square)
+      and not net.can_stop(one)
+      and rain.falls_to(after.hauls, net.height, one)
+  })
+
   net = after.hauls[at].net
-  held_below = after.hauls[at + 1..].filter(haul => not haul.is_torn).flat_map(haul => haul.load)
-  (held_below + after.ground).filter(one => net.area.covers(one.square) and not net.can_stop(one))
+  after.shower.filter(one => {
+    is_held_above = after.hauls[..at].any(above => not above.is_torn and above.net.can_stop(one))
+    net.area.covers(one.square) and not net.can_stop(one) and not is_held_above
+  })
 }
 
 // A part of what a torn net dumped, and the net that it hit next, or none for the ground.
 data Spill { load: List<Fish>, onto: Net? }
 
+// A fish that fell from this height reached this net or the ground, and no net in between.
+spec fn went_next_to(after: Aftermath, from_height: Int, one: Fish, onto: Net?) -> Bool {
+  to_height = onto?.height else 0
+  has_arrived = match onto {
+    some(net) => any haul in after.hauls { haul.net == net and haul.load.has(one) }
+    none => after.ground.has(one)
+  }
+
+  has_arrived and to_height < from_height and every haul in after.hauls {
+    if to_height < haul.net.height < from_height { not haul.load.has(one) }
+  }
+}
+
 // Divides the load of the torn net at this position among the nets below it and the ground.
-fn spills(hauls: [Haul], torn_at: Size) -> List<Spill> {
-  var falling = copy hauls[torn_at].load, parts = List<Spill>()
-  for below in hauls[torn_at + 1..] {
-    parts.push(Spill { load: falling.filter(one => below.net.can_stop(one)), onto: below.net })
-    falling.retain(one => not below.net.can_stop(one))
+fn spills(after: Aftermath, torn_at: Size) -> List<Spill> {
+  require torn_at < after.hauls.size and after.hauls[torn_at].is_torn
+  spec torn = after.hauls[torn_at]
+
+  // Every dumped fish is reported once, and is found where the report says that it went.
+  claim every one: Fish {
+    result.sum(part => part.load.count_of(one)) == torn.load.count_of(one)
+  }
+
+  claim every part in result {
+    every one in part.load { went_next_to(after, torn.net.height, one, part.onto) }
+  }
+
+  var falling = copy after.hauls[torn_at].load, parts = List<Spill>()
+  for at in torn_at + 1..after.hauls.size {
+    invariant every one: Fish {
+      parts.sum(part => part.load.count_of(one)) + falling.count_of(one) == torn.load.count_of(one)
+    }
+
+    invariant every one in falling {
+      torn.load.has(one) and every i in torn_at + 1..at { not after.hauls[i].net.can_stop(one) }
+    }
+
+    invariant every part in parts {
+      every one in part.load { went_next_to(after, torn.net.height, one, part.onto) }
+    }
+
+    below = after.hauls[at].net
+    parts.push(Spill { load: falling.filter(one => below.can_stop(one)), onto: below })
+    falling.retain(one => not below.can_stop(one))
   }
 
   parts.push(Spill { load: falling, onto: none })

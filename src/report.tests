@@ -72,7 +72,7 @@ test "every dumped fish is reported once, and is found where the report says it 
   after = rain.fall(brewed.shower, pile_of_nets(brewed.eye, edit rng))
   for at, haul in after.hauls {
     if not haul.is_torn { continue }
-    parts = spills(after.hauls, at)
+    parts = spills(after, at)
     expect parts.sum(part => part.load.size) == haul.load.size
     for part in parts {
       for one in part.load {
