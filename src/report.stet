@@ -121,8 +121,7 @@ fn describe_load(load: [Fish]) -> Text {
 }
 
 fn standings(after: Aftermath, players: [Name]) -> List<Text> {
-  ranked = players.sorted_by(player => -after.score(player))
-  scores = ranked.map(player => "{player} {after.score(player)} kg")
+  scores = ranking(after, players).map(player => "{player} {after.score(player)} kg")
   verdict = match winners(after, players) {
     [] => "Nobody caught a thing. The gulls win."
     [winner] => "{winner} wins!"
@@ -132,8 +131,30 @@ fn standings(after: Aftermath, players: [Name]) -> List<Text> {
   ["The catch: {scores.join(", ")}.", verdict]
 }
 
+// Every player, from the heaviest catch down.
+fn ranking(after: Aftermath, players: [Name]) -> List<Name> {
+  claim is_permutation(result, players)
+  claim every i in 1..result.size { after.score(result[i - 1]) >= after.score(result[i]) }
+
+  players.sorted_by(player => -after.score(player))
+}
+
 // Those with the heaviest catch, unless that's nothing.
 fn winners(after: Aftermath, players: [Name]) -> List<Name> {
+  claim every name: Name {
+    result.has(name)
+      == (players.has(name)
+        and after.score(name) > 0
+        and not any rival in players { after.score(rival) > after.score(name) })
+  }
+
+  // Nobody wins without a fish in an intact net of their own.
+  claim every winner in result {
+    any haul in after.hauls {
+      haul.net.owner == winner and not haul.is_torn and not haul.load.is_empty()
+    }
+  }
+
   players.filter(player => {
     score = after.score(player)
     score > 0 and players.all(rival => after.score(rival) <= score)

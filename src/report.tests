@@ -49,6 +49,8 @@ test "equal catches share the win, unless they're empty" {
   expect story(rain.fall([], strung), ["ann", "bob"]).ends_with("The gulls win.")
 }
 
+const owners: List<Name> = ["ann", "bob", "cy"]
+
 // The nets are piled near the eye, so that many of them tear.
 fn pile_of_nets(eye: Square, edit rng: random.Rng) -> Rigging {
   var strung = Rigging.new()
@@ -60,7 +62,8 @@ fn pile_of_nets(eye: Square, edit rng: random.Rng) -> Rigging {
 
     area = Area.between(corners[0], corners[1])
     mesh = Mesh.all[rng.below(2)]
-    strung.string(Net { number, owner: "ann", area, height: rng.between(1, 6), mesh }) catch _ {}
+    owner = owners[rng.below(owners.size)]
+    strung.string(Net { number, owner, area, height: rng.between(1, 6), mesh }) catch _ {}
   }
 
   strung
@@ -83,4 +86,92 @@ test "every dumped fish is reported once, and is found where the report says it 
       }
     }
   }
+}
+
+// The proofs end at the lists that the story is written from. This model checks its words. It
+// lowers all of the fish a height at a time, and uses none of the game's code but a net's title.
+data Tracked { fish: Fish, dumped_by: Int? = none }
+
+fn model_kilograms(load: [Tracked]) -> Int {
+  load.sum(one => match one.fish.species {
+    :tuna => 15
+    :cod => 5
+    :herring => 2
+    :sprat => 1
+  })
+}
+
+fn model_load(load: [Tracked]) -> Text {
+  kinds = [Species.tuna, :cod, :herring, :sprat].filter_map(species => {
+    count = load.count(one => one.fish.species == species)
+    if count == 0 { return none }
+    some("{count} {species.name}{if species is :sprat and count > 1 { "s" } else { "" }}")
+  })
+
+  if load.is_empty() { "nothing" } else { "{model_kilograms(load)} kg ({kinds.join(", ")})" }
+}
+
+// Adds to each torn net's lines the part of this load that came from it.
+fn note_arrivals(edit told: Map<Int, List<Text>>, load: [Tracked], place: Str) {
+  for number, edit lines in told {
+    part = load.filter(one => one.dumped_by == number)
+    if not part.is_empty() { lines.push("  -> {place}: {model_load(part)}") }
+  }
+}
+
+fn model_story(shower: [Fish], all_nets: [Net]) -> Text {
+  var falling = shower.map(fish => Tracked { fish })
+  var told = Map<Int, List<Text>>(), catches = Map.of(owners, owner => (owner, 0))
+  for one_net in all_nets.sorted_by(each => (-each.height, each.number)) {
+    Net { number, owner, area, mesh, .. } = one_net
+    var load = List<Tracked>(), slipped = List<Tracked>(), missed = List<Tracked>()
+    for one in falling {
+      Square { column, row } = one.fish.square
+      if not (area.left <= column <= area.right and area.top <= row <= area.bottom) {
+        missed.push(one)
+      } else if mesh is :wide and one.fish.species is :herring | :sprat {
+        slipped.push(one)
+      } else {
+        load.push(one)
+      }
+    }
+
+    note_arrivals(edit told, load, "into {owner}'s net {number}")
+    falling = missed + slipped
+    var lines: List<Text> = ["{chart.describe(one_net)} takes {model_load(load)}."]
+    if not slipped.is_empty() { lines.push("  Through the mesh: {model_load(slipped)}.") }
+    strength = if mesh is :wide { 45 } else { 60 }
+    if model_kilograms(load) > strength {
+      lines.push("  It TEARS, since it can bear only {strength} kg!")
+      falling.append(load.map(one => Tracked { ..one, dumped_by: number }))
+    } else if not load.is_empty() {
+      lines.push("  It holds for {owner}.")
+      catches.get_or_insert(owner, 0) += model_kilograms(load)
+    }
+
+    told[number] = lines
+  }
+
+  note_arrivals(edit told, falling, "to the ground")
+  ranked = catches.entry_list().sorted_by(entry => -entry.value)
+  best = ranked.filter(entry => entry.value == ranked[0].value).map(entry => entry.key)
+  verdict = if ranked[0].value == 0 {
+    "Nobody caught a thing. The gulls win."
+  } else {
+    best.join(" and ") + if best.size == 1 { " wins!" } else { " share the win!" }
+  }
+
+  ending: List<Text> = [
+    "On the ground: {model_load(falling)}.",
+    "The catch: {ranked.map(entry => "{entry.key} {entry.value} kg").join(", ")}.",
+    verdict,
+  ]
+  (told.values().flat_map(lines => lines) + ending).join("\n")
+}
+
+test "the story is word for word what a plain model tells" (seed: Int) {
+  var rng = random.new(seed)
+  brewed = spout.brew(edit rng)
+  strung = pile_of_nets(brewed.eye, edit rng)
+  expect story(rain.fall(brewed.shower, strung), owners) == model_story(brewed.shower, strung.nets)
 }
