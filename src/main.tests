@@ -107,6 +107,33 @@ test "two players take their turns, get the same report, and play again" with sc
   })
 }
 
+// The squares that the only clue in this text lists.
+fn suspects_in(text: Str) -> List<Text> {
+  expect text.count("Your clue") == 1
+  listed = text.cut_text("will burst over one of ").1 else panic("no clue")
+  listed.cut('.').0.words().map(word => copy word)
+}
+
+test "each connection gets its own clue and no other, and they all come true" with scenarios {
+  with_server(() => {
+    players: List<Str> = ["ann", "bob", "cy", "di"]
+    gather(players)
+    _ = write_bytes("ann", "start\n", 0s)
+    clues = players.map(name => suspects_in(receive(name)))
+    expect Set.of(clues).size == 4
+
+    looks = simulate(only: [], () => tasks.map(players, name => send(name, "look\n")))
+    expect looks.map(seen => suspects_in(seen)) == clues
+
+    for _ in 0..5 { wait(5m) }  // In one long wait, the clock would jump over deadlines.
+    for i, name in players {
+      (before, burst) = receive(name).cut_text("The waterspout bursts over ")
+      expect before.count("Your clue") == before.count("one of {clues[i].join(" ")}.")
+      expect clues[i].has((burst else panic("no burst")).cut(',').0)
+    }
+  })
+}
+
 test "when everyone starts at once, there's one game" with scenarios {
   with_server(() => {
     players: List<Str> = ["ann", "bob", "cy"]
@@ -176,6 +203,73 @@ test "a player who stops reading doesn't hold up the others" with scenarios {
     wait(121s)
     expect receive(second).starts_with("{first} leaves.\n")
     expect send(second, "look\n").contains("Your turn (1 of 3)")
+  })
+}
+
+test "a villager who falls 32 KB behind on the news is dropped" with scenarios {
+  with_server(() => {
+    gather(["ann", "bob"])
+
+    // Bob's socket is full, so the news of all these games piles up, well within his minute.
+    _ = write_bytes("bob", "rules\n".repeat(100), 0s)
+    for round in 0..1100 {
+      _ = write_bytes("guest", "join cove guest{round.zero_pad(11)}\nquit\n", 1ms)
+      close("guest")
+    }
+
+    expect receive("bob").ends_with("You fell too far behind. Goodbye.\n")
+    expect receive("ann").ends_with("bob leaves.\n")
+  })
+}
+
+test "a player who stops in mid-line loses their turns, and later their connection" with scenarios {
+  with_server(() => {
+    (first, second) = start_game()
+    expect send(first, "net c3") == ""
+    wait(2m)
+    expect receive(second).starts_with("{first} is out of time.\n")
+    wait(7m)
+    expect not receive(second).contains("leaves")
+    wait(1m)
+    expect receive(second).contains("{first} leaves.\n")
+  })
+}
+
+test "every village keeps its own time" with scenarios {
+  with_server(() => {
+    for name in ["ann", "bob"] { _ = send(name, "join {name} {name}\nstart\n") }
+    wait(1m)
+    _ = send("cy", "join bay cy\nstart\n")
+    wait(61s)
+    for name in ["ann", "bob"] { expect receive(name).starts_with("{name} is out of time.\n") }
+    expect receive("cy") == ""
+  })
+}
+
+test "a move that races the deadline ends just the one turn" with scenarios {
+  with_server(() => {
+    (first, second) = start_game()
+    wait(119s + 100ms * each(0..20))
+    _ = send(first, "net c3 d4 small 1\n")
+    wait(5s)
+    heard = receive(second)
+    expect heard.count("Up goes") + heard.count("is out of time") == 1
+    expect heard.ends_with("Your turn (1 of 3). Type net ROOF ROOF wide|small [HEIGHT], or pass.\n")
+  })
+}
+
+test "a line may have 256 bytes, and no more" with scenarios {
+  with_server(() => {
+    if each(false, true) { gather(["ann"]) } else { _ = receive("ann") }
+    expect send("ann", "help".pad_end(256) + "\n").starts_with("Commands:\n")
+    expect send("ann", "help".pad_end(257) + "\n") == "That line is too long. Goodbye.\n"
+  })
+}
+
+test "a stranger can quit" with scenarios {
+  with_server(() => {
+    expect receive("ann") == greeting
+    expect write_bytes("ann", "quit\n", 1s).is_closed()
   })
 }
 

@@ -1,6 +1,9 @@
 import ./grid { Square }
 import ./nets { Height, Mesh }
+import ./rain { Aftermath }
 import ./samples { terraces }
+import ./spout { Spout }
+import ./fish
 
 fn village_of(names: [Name]) -> Village {
   var place = Village.new()
@@ -12,6 +15,12 @@ fn village_at_play(players: [Name], secret_seed: Int) -> Village {
   var place = village_of(players)
   place.begin_game(Game.new(players, terraces(), secret_seed), Clock.monotonic())
   place
+}
+
+// Passes every turn of a copy of the game, to learn its secret.
+fn played_out(take playing: Game) -> (Spout, Aftermath) {
+  while playing.player_to_move() is some(mover) { playing = game.after_passing(playing, mover) }
+  playing.burst() else panic("the game is over")
 }
 
 fn Village.news(edit self, name: Name) -> Text { @take_outbox(name).text }
@@ -55,6 +64,38 @@ test "a latecomer only watches, even under the name of a player who left" {
   place.leave("bob", Clock.monotonic())
   expect place.news(name).contains("The waterspout bursts")
   expect place.reply(name, "start").contains("Your clue")
+}
+
+test "the burst shows the fish that fell, and a player who left can still win with them" {
+  var place = village_at_play(["ann", "bob"], 1)
+  (Spout { eye, shower }, _) = played_out(Game.new(["ann", "bob"], terraces(), 1))
+  beside = Square { ..eye, column: eye.column + 1 }
+  _ = place.reply("ann", "net {eye.name()} {beside.name()} small")
+  strung = place.play?.game.rigging else panic("the game ended early")
+  place.leave("ann", Clock.monotonic())
+  for _ in 0..2 { _ = place.reply("bob", "pass") }
+
+  caught = fish.weight(shower.filter(one => one.square == eye or one.square == beside))
+  ending = place.reply("bob", "pass")
+  expect ending.starts_with("""
+    bob passes.
+    The waterspout bursts over {eye.name()}, and it rains fish!
+    {chart.after_the_storm(shower, strung)}
+    net 1 (ann, small,
+    """)
+  expect ending.ends_with("ann {caught} kg, bob 0 kg.\nann wins!\nType start to play again.\n")
+}
+
+test "look shows a player their own clue, on the map and in words" (seed: Int) {
+  var place = village_at_play(["ann", "bob", "cy", "di"], seed)
+  name: Name = each("ann", "bob", "cy", "di")
+  clue = place.play?.game.clue_for(name) else panic("no clue")
+  listed = clue.suspects().map(square => square.name()).join(" ")
+  expect place.reply(name, "look").starts_with("""
+    {chart.before_the_storm(terraces(), nets.Rigging.new(), clue)}
+    Your clue: {clue.bearing.omen}.
+    The spout will burst over one of {listed}.
+    """)
 }
 
 // What everyone sees of a game from the start, and the square that the spout then bursts over.
@@ -132,14 +173,6 @@ fn started(players: [Name], public_seed: Int, secret_seed: Int, now: MonotonicTi
   place
 }
 
-fn eye_of(take playing: Game) -> Square {
-  while playing.player_to_move() is some(mover) {
-    playing.pass(mover) catch _ { never }
-  }
-
-  (playing.burst() else panic("the game is over")).0.eye
-}
-
 // A secret seed that gives the viewer the same clue, but moves the spout and changes every other
 // clue.
 fn lookalike_seed(original: Game, viewer: Name) -> Int {
@@ -147,7 +180,7 @@ fn lookalike_seed(original: Game, viewer: Name) -> Int {
   for seed in 0..10_000 {
     other = Game.new(players, original.roofs, seed)
     if players.all(name => (other.clue_for(name) == original.clue_for(name)) == (name == viewer))
-        and eye_of(other) != eye_of(original) {
+        and played_out(other).0.eye != played_out(original).0.eye {
       return seed
     }
   }
