@@ -108,7 +108,11 @@ pub fn Game.player_to_move(self) -> Name? {
 }
 
 // Which of their own turns the player to move is on, counting from 1.
-pub fn Game.round(self) -> Int { @turns_taken / @seats.size + 1 }
+pub fn Game.round(self) -> Int {
+  claim (result - 1) * @seats.size <= @turns_taken < result * @seats.size
+
+  @turns_taken / @seats.size + 1
+}
 
 spec fn Game.height_asked(self, plan: Plan) -> Height {
   plan.height else min(@roofs.pole(plan.from), @roofs.pole(plan.to))

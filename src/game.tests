@@ -64,3 +64,16 @@ test "every village has poles of every height" (seed: Int) {
   var rng = random.new(seed)
   expect Set.of(roofs.raise(edit rng).poles).size == nets.max_height
 }
+
+test "a net hangs from the poles of its own two rooftops" {
+  by_column = Roofs { poles: grid.all_squares().map(one => min(one.column + 1, 6)) }
+  var game = Game.new(["ann"], by_column, 7)
+  expect game.string("ann", plan("E1", "C2", :small)).height == 3
+  expect game.string("ann", plan("F9", "J9", :small)).height == 6
+}
+
+// A seed that lost its high bits could be found by trying them all.
+test "every bit of the secret seed matters" {
+  bit = each(0..63)
+  expect Game.new(["ann"], terraces(), 1 << bit).spout != Game.new(["ann"], terraces(), 0).spout
+}

@@ -54,6 +54,7 @@ test "the rules can be read before or after joining" with scenarios {
   with_server(() => {
     before = send("ann", "rules\n")
     expect before.contains("You get 3 turns of 120 seconds")
+    expect before.contains("up to 2 squares from there, and thickest in the middle")
     gather(["ann"])
     expect greeting + send("ann", "rules\n") == before
   })
@@ -200,7 +201,9 @@ test "a player who stops reading doesn't hold up the others" with scenarios {
 
     // The first player asks for far more maps than a socket holds, and reads none of them.
     _ = write_bytes(first, "look\n".repeat(500), 0s)
-    wait(121s)
+    wait(55s)
+    expect receive(second) == ""
+    wait(10s)
     expect receive(second).starts_with("{first} leaves.\n")
     expect send(second, "look\n").contains("Your turn (1 of 3)")
   })
@@ -285,8 +288,11 @@ test "a silent stranger is dropped, but a villager may wait for friends" with sc
   with_server(() => {
     gather(["ann"])
     expect receive("stranger") == greeting
-    wait(1h)
+    wait(590s)
+    expect receive("stranger") == ""
+    wait(20s)
     expect receive("stranger") == "You've been silent too long. Goodbye.\n"
+    wait(1h)
     gather(["bob"])
     expect receive("ann") == "bob arrives.\n"
   })

@@ -16,4 +16,10 @@ pub fn raise(edit rng: random.Rng) -> Roofs {
   Roofs { poles }
 }
 
-pub fn Roofs.pole(self, square: Square) -> Height { @poles[square.row * grid.side + square.column] }
+pub fn Roofs.pole(self, square: Square) -> Height {
+  claim every i, listed in grid.all_squares() {
+    if listed == square { result == @poles[i] }
+  }
+
+  @poles[square.row * grid.side + square.column]
+}

@@ -9,10 +9,11 @@ test "a spout drops all of its fish within reach of its eye" (seed: Int) {
   }
 }
 
-test "a spout can burst over any square from C3 to H8" {
-  var rng = random.new(1), eyes = Set<Text>()
-  for _ in 0..500 { eyes.add(brew(edit rng).eye.name()) }
-  expect eyes.size == 36 and eyes.has("C3") and eyes.has("H8")
+test "a spout is as likely to burst over one square from C3 to H8 as another" {
+  var rng = random.new(1), bursts = Map<Text, Int>()
+  for _ in 0..3600 { bursts.increment(brew(edit rng).eye.name()) }
+  expect bursts.size == 36 and bursts.has("C3") and bursts.has("H8")
+  expect bursts.all((_, count) => 65 < count < 135)
 }
 
 test "each clue lists the eye among 3 to 12 squares, and has its own bearing" (seed: Int) {
