@@ -71,10 +71,6 @@ pub fn leaving_keeps_secrets(
 
   one.leave(name, now)
   other.leave(name, now)
-  prove (one.play is none) == (other.play is none)
-  prove if one.play is some(a) and other.play is some(b) {
-    a.turn_ends == b.turn_ends and a.game.looks_like(b.game, viewer)
-  }
 
   prove if one.play is not none { have_heard_the_same(one.villagers, other.villagers, viewer) }
   proof_only(burst_together_or_look_alike(one, other, viewer))
@@ -142,7 +138,6 @@ fn passing_keeps_secrets(
   claim result
 
   proof if one.play is some(a) and other.play is some(b) {
-    views_agree(a.game, b.game, viewer)
     game.passing_looks_alike(a.game, b.game, viewer, name)
   }
 
