@@ -23,6 +23,7 @@
 - Any villager may start a game, which seats everyone present in a random order that repeats each round.
 - Each game has new poles and a new spout, and no score carries over.
 - The spout bursts over a square from C3 to H8, and always drops 4 tuna, 14 cod, 18 herring and 24 sprats.
+  Each of those squares is equally likely. A fish drifts -2 to 2 columns, and rows, with odds of 1:2:3:2:1.
 - A clue is a track two squares wide that holds 3 to 12 possible squares, and each player's runs a
   different way. With two players they run north-south and west-east. A third and a fourth are diagonal.
 - Only a net's two tied poles limit its height. It passes over or around any others.

@@ -46,18 +46,49 @@ Then 190 kg of fish fall within two squares of the spout, and a report follows t
 
 ## What's proved
 
+These hold for every input, but only say what a call does if it returns. A panic fails the one
+change that it's in.
+
+**The storm**
 - Every fish ends in exactly one net or on the ground.
 - A fish stops at the highest intact net beneath it whose mesh is fine enough, and reaches the
   ground only if there's none.
 - A net tears when its load exceeds its strength, and only then.
-- A score is the weight in that player's intact nets.
-- The spout bursts over a square that fits every player's clue.
-- A net goes up only for the player to move, within its mesh's size and no higher than its poles.
-  No two nets at one height share a square, and a refused move leaves the game as it was.
+- A score is the weight in that player's intact nets. Players are ranked by it, and the winners are
+  all those with the heaviest catch, unless that's nothing.
+- The report's list of what a torn net dumped has each fish once, beside the very next net that it
+  fell into, or the ground. Its list of what slipped through a net has just the fish that got that
+  far and were too small. Putting these lists, the scores and the winners into words is only tested.
+
+**Nets and turns**
+- A net goes up if it's that player's turn and it's tied to two rooftops, within its mesh's size, no
+  higher than its poles and clear of other nets at its height, and only then. It hangs just where
+  and as high as was asked. A refused move leaves the game as it was.
+- Each move passes the turn on in the order of play, skipping only those who have left. The game is
+  over after three rounds, and the fish don't fall before then.
+- No move takes down a net, and passing and leaving keep the nets just as they were.
+- The player to move is always in the village. Their turn ends when they move or leave, or when the
+  village is checked after their two minutes. Nothing else ends it or extends it. That the server
+  makes that check on time, and notices a dropped connection, is only tested.
+- The news that waits for a slow reader never passes 32 KB, plus a goodbye.
+
+**Clues and secrets**
+- The spout bursts over one of the squares that each clue lists, and its fish fall within two
+  squares of there.
+- Until the burst, nothing that a village tells a player or a watcher depends on the spout or on
+  anyone else's clue, given their own clue and what everyone does and when. That includes refusals.
+  The proof (src/village_secrecy.stet) begins once a game has been dealt, and ends where a
+  villager's news is handed to their connection. It says nothing of how long a reply takes.
+- Each game's spout is made from a seed that's freshly drawn from the system's random numbers.
 
 ## What's only tested
 
-- That a legal net is accepted, the order of turns, and the handling of leavers and slow players.
-- That until the burst, what you're sent depends on no secret but your own clue.
-- Where the fish scatter, the maps and the report, including where it says that dumped fish went.
-- Reading commands, and the server itself, with players acting at once and 100 games side by side.
+- Dealing a game: that it seats everyone, gives nothing away, and has new poles and a new order of
+  play that say nothing about the spout.
+- The odds: that the spout favors no square, that fish fall thickest in the middle, and that any
+  square that a clue lists can be the one.
+- The numbers for each mesh and each fish, and how many fish there are.
+- The wording of the maps, the clues and the report, and that a village sends the report of the
+  game that was played. The report is compared word for word with a plain model.
+- Reading commands, and the server itself: that news reaches only its own connection, its limits
+  and timeouts, players acting at once, and 100 games side by side.
