@@ -31,6 +31,18 @@ pub type Village { villagers: List<Villager> = [], play: Play? = none }
   // A game is dropped as soon as it's over, and never waits for someone who isn't here.
   claim if @play is some(play) { not play.game.is_over() and @has_players_of(play.game) }
 
+  // Only a start, a move, a leaving or a deadline touches the game. The rest is just talk.
+  claim every method except [
+    act,
+    leave,
+    pass_if_overdue,
+    start,
+    string,
+    pass,
+    begin_game,
+    begin_turn,
+  ] { identical(@play, old @play) }
+
   // Nothing gives the player to move more time, or starts their game again.
   claim every method except [begin_turn, begin_game] {
     if old @play is some(was) and @play is some(play) {
