@@ -13,14 +13,13 @@ fn can_burst_over(square: Square) -> Bool {
   reach <= square.column < grid.side - reach and reach <= square.row < grid.side - reach
 }
 
-pub data Spout { eye: Eye, shower: List<Fish> }
-
-pub fn brew(edit rng: random.Rng) -> Spout {
-  claim every one in result.shower {
-    (one.square.column - result.eye.column).abs() <= 2
-      and (one.square.row - result.eye.row).abs() <= 2
+pub type Spout { pub readonly eye: Eye, pub readonly shower: List<Fish> }
+  // Its fish fall around its own eye, so a true clue to the eye is a true clue to the fish.
+  claim every one in @shower {
+    (one.square.column - @eye.column).abs() <= 2 and (one.square.row - @eye.row).abs() <= 2
   }
 
+pub fn brew(edit rng: random.Rng) -> Spout {
   farthest = grid.side - reach - 1
   eye: Eye = Square { column: rng.between(reach, farthest), row: rng.between(reach, farthest) }
   var shower = List<Fish>()

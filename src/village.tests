@@ -68,7 +68,8 @@ test "a latecomer only watches, even under the name of a player who left" {
 
 test "the burst shows the fish that fell, and a player who left can still win with them" {
   var place = village_at_play(["ann", "bob"], 1)
-  (Spout { eye, shower }, _) = played_out(Game.new(["ann", "bob"], terraces(), 1))
+  (burst, _) = played_out(Game.new(["ann", "bob"], terraces(), 1))
+  (eye, shower) = (burst.eye, burst.shower)
   beside = Square { ..eye, column: eye.column + 1 }
   _ = place.reply("ann", "net {eye.name()} {beside.name()} small")
   strung = place.play?.game.rigging else panic("the game ended early")
