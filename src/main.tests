@@ -276,6 +276,20 @@ test "a stranger can quit" with scenarios {
   })
 }
 
+test "a villager who quits still gets the news that came before" with scenarios {
+  with_server(() => {
+    gather(["ann"])
+
+    // The last of these replies fills her socket, so the server has yet to read her quit.
+    reply_count = (64 << 10) / send("ann", "rules\n").size + 1
+    _ = write_bytes("ann", "rules\n".repeat(reply_count) + "quit\n", 0s)
+    wait(1s)
+    expect send("bob", "join cove bob\n").contains("In the village: ann, bob.")
+    expect receive("ann").ends_with("bob arrives.\n")
+    expect receive("bob") == "ann leaves.\n"
+  })
+}
+
 test "an endless line ends the connection" with scenarios {
   with_server(() => {
     gather(["ann", "bob"])
@@ -306,5 +320,16 @@ test "a shutdown doesn't wait for an idle player" with scenarios {
     expect since.exit_codes() == [0]
     elapsed_ms = checkpoint().at - since.at
     expect elapsed_ms < 1000
+  })
+}
+
+test "a shutdown says goodbye to everyone, and declares no winner" with scenarios {
+  with_server(() => {
+    (first, second) = start_game()
+    expect receive("stranger") == greeting
+    send_sigterm()
+    for name in [first, second, "stranger"] {
+      expect receive(name) == "The server is shutting down. Goodbye.\n"
+    }
   })
 }
