@@ -312,6 +312,37 @@ test "a silent stranger is dropped, but a villager may wait for friends" with sc
   })
 }
 
+// The real server takes as many connections as its machine has room for.
+fn serve_two_connections() -> u8 {
+  with Shared = state.new() {
+    _ = listener.serve(
+      "127.0.0.1",
+      8090,
+      listener.Options { ..talk.options, max_connections: 2 },
+      _ => {},
+      connection => talk.handle_connection(edit connection),
+      talk.send_goodbye,
+    )
+  }
+
+  0
+}
+
+test "a full server says so, and never drops a villager to make room" with scenarios {
+  scenarios.run(serve_two_connections, () => {
+    gather(["ann", "bob"])
+    wait(1m)
+    expect write_bytes("cy", "", 10s).bytes().utf8_lossy()
+      == "The server is full. Try again later.\n"
+    expect receive("ann") == "" and receive("bob") == ""
+
+    close("bob")
+    close("cy")
+    gather(["cy"])
+    expect receive("ann") == "bob leaves.\ncy arrives.\n"
+  })
+}
+
 test "a shutdown doesn't wait for an idle player" with scenarios {
   with_server(() => {
     gather(["ann"])

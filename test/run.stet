@@ -70,6 +70,9 @@ fn main() {
     else panic("the server didn't start")
   if Exec.stream(server, :output)?.next() is none { panic("the server didn't start") }
 
+  rival = exec.run(command, timeout: 30s)
+  if rival.status is not :exited(1) { panic("a second server on the same port didn't fail") }
+
   villages = List.filled_by(village_count, village => gather(port, village))
   _ = tasks.map(villages, clients => play_village(clients))
 
