@@ -7,6 +7,12 @@
   reaches it, and the order of the fish never matters. What a torn net dumps falls straight down.
 - What does a rooftop have to do with a net's height? Each is taken to have a pole, and a net can
   hang no higher than the shorter of the two poles that it's tied to.
+- Should a village be closed to strangers? It isn't, so anyone who knows its name can fill its free
+  places and sit silent for good, or join under several names to get several clues. By joining and
+  leaving very fast, they can also get a slow reader dropped from a game, for falling behind on the
+  news. A password for the village would keep them out.
+- Should a player whose connection drops get their seat back? They don't, since nothing shows that
+  it's the same person. Their name also stays taken until the server notices the drop.
 
 ## Rules that must always hold
 1. Every fish ends in exactly one net or on the ground.
@@ -26,6 +32,8 @@
   Each of those squares is equally likely. A fish drifts -2 to 2 columns, and rows, with odds of 1:2:3:2:1.
 - A clue is a track two squares wide that holds 3 to 12 possible squares, and each player's runs a
   different way. With two players they run north-south and west-east. A third and a fourth are diagonal.
+- If a track runs along the edge of C3-H8, each square on its outer line is twice as likely as one
+  on its inner line.
 - Only a net's two tied poles limit its height. It passes over or around any others.
 - A refused net doesn't cost the turn. After two minutes, the turn is passed for you.
 - If you leave or your connection drops, your nets stay up and can still win, but your turns are skipped.
@@ -33,3 +41,5 @@
 - Equal catches share the win, and nobody wins with nothing.
 - A connection is closed after a line over 256 bytes, when it falls 32 KB of news behind, when it
   reads nothing of what's being written for a minute, or after ten silent minutes before joining or in mid-line.
+- When the server is full, a newcomer is refused, or takes the place of a stranger who has yet to
+  type anything.

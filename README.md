@@ -70,7 +70,8 @@ change that it's in.
 - The player to move is always in the village. Their turn ends when they move or leave, or when the
   village is checked after their two minutes. Nothing else ends it or extends it. That the server
   makes that check on time, and notices a dropped connection, is only tested.
-- The news that waits for a slow reader never passes 32 KB, plus a goodbye.
+- The news that a village holds for a slow reader never passes 32 KB, plus a goodbye. That doesn't
+  count what their connection is already sending.
 
 **Clues and secrets**
 - The spout bursts over one of the squares that each clue lists, and its fish fall within two
@@ -79,7 +80,8 @@ change that it's in.
   anyone else's clue, given their own clue and what everyone does and when. That includes refusals.
   The proof (src/village_secrecy.stet) begins once a game has been dealt, and ends where a
   villager's news is handed to their connection. It says nothing of how long a reply takes.
-- Each game's spout is made from a seed that's freshly drawn from the system's random numbers.
+- Each game is dealt a seed that's freshly drawn from the system's random numbers. That the spout
+  comes from that seed, and the poles don't, is only tested.
 
 ## What's only tested
 
@@ -91,4 +93,4 @@ change that it's in.
 - The wording of the maps, the clues and the report, and that a village sends the report of the
   game that was played. The report is compared word for word with a plain model.
 - Reading commands, and the server itself: that news reaches only its own connection, its limits
-  and timeouts, players acting at once, and 100 games side by side.
+  and timeouts, a full server, a shutdown, players acting at once, and 100 games side by side.
