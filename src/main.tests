@@ -225,6 +225,26 @@ test "a villager who falls 32 KB behind on the news is dropped" with scenarios {
   })
 }
 
+// News of this many visits would fill a scene's socket and then an outbox.
+test "a watcher who keeps coming and going can't get a slow reader thrown out" with scenarios {
+  with_server(() => {
+    (first, second) = start_game()
+    for _ in 0..2500 {
+      _ = write_bytes("guest", "join cove mallorymallory12\nquit\n", 1ms)
+      close("guest")
+    }
+
+    expect receive("ann") == "" and receive("bob") == ""
+    for name in [first, second, first, second, first, second] {
+      expect send(name, "pass\n").contains("{name} passes.\n")
+    }
+
+    expect receive(first).ends_with("Type start to play again.\n")
+    gather(["cy"])
+    for name in ["ann", "bob"] { expect receive(name) == "cy arrives.\n" }
+  })
+}
+
 test "a player who stops in mid-line loses their turns, and later their connection" with scenarios {
   with_server(() => {
     (first, second) = start_game()
