@@ -71,6 +71,15 @@ spec fn Village.has_ended_turn(self, was: Play, next: Game, now: MonotonicTime) 
     }
 }
 
+// If a game was under way and this wasn't one of its players, then the game is just as it was, and
+// so is everyone else, down to what they've been told.
+spec fn Village.is_undisturbed_by(self, was: Village, name: Name) -> Bool {
+  if was.play is some(play) and not play.game.is_playing(name) {
+    identical(@play, was.play)
+      and every villager in was.villagers { villager.name == name or @villagers.has(villager) }
+  }
+}
+
 pub type JoinRefusal = name_taken | village_full
 
 pub fn Village.new() -> Village { Village {} }
@@ -80,6 +89,7 @@ pub fn Village.is_empty(self) -> Bool { @villagers.is_empty() }
 pub fn Village.join(edit self, name: Name) {
   claim succeeds == (not (old self).has(name) and (old @villagers).size < 4)
   claim identical(@play, old @play)
+  claim @is_undisturbed_by(old self, name)
 
   if @villagers.any(villager => villager.name == name) { fail JoinRefusal.name_taken }
   if @villagers.size >= max_villagers { fail JoinRefusal.village_full }
@@ -93,6 +103,7 @@ pub fn Village.join(edit self, name: Name) {
 }
 
 pub fn Village.leave(edit self, name: Name, now: MonotonicTime) {
+  claim @is_undisturbed_by(old self, name)
   claim every other: Name { @has(other) == ((old self).has(other) and other != name) }
   claim if old @play is some(was) {
     spec next = game.after_leaving(was.game, name)
@@ -128,6 +139,7 @@ pub fn Village.act(edit self, name: Name, action: Action, now: MonotonicTime) {
   }
 
   claim if old @play is none and @play is some(play) { play.turn_ends == now + 2m }
+  claim @is_undisturbed_by(old self, name)
 
   match action {
     :start => @start(name, now)
@@ -160,11 +172,14 @@ pub fn Village.has_output(self, name: Name) -> Bool {
 }
 
 pub fn Village.take_outbox(edit self, name: Name) -> Outbox {
+  claim @is_undisturbed_by(old self, name)
+
   replace(edit @villagers[@position_of(name)].outbox, Outbox.new())
 }
 
 pub fn Village.tell(edit self, name: Name, message: Str) {
   claim one_hears(old @villagers, @villagers, name, message)
+  claim @is_undisturbed_by(old self, name)
 
   @villagers[@position_of(name)].outbox.add(message)
 }

@@ -222,3 +222,19 @@ test "whoever comes and goes, the player to move is there to do it" (steps: List
     expect playing.player_to_move() is some(mover) and place.roll().has(mover)
   }
 }
+
+// Bob has left the game, so whoever takes his name is a watcher too.
+test "during a game, nothing that anyone else does reaches a player" (steps: List<(Who, Step)>) {
+  now = Clock.monotonic()
+  var place = village_at_play(["ann", "bob", "cy"], 1)
+  place.leave("bob", now)
+  for name in place.roll() { _ = place.news(name) }
+  before = place.play
+
+  for (who, step) in steps {
+    if who is :ann | :cy or step is :dawdle { continue }
+    place.take_step(who.name, step, now)
+    expect place.news("ann") == "" and place.news("cy") == ""
+    expect place.play == before
+  }
+}
