@@ -8,9 +8,8 @@
 - What does a rooftop have to do with a net's height? Each is taken to have a pole, and a net can
   hang no higher than the shorter of the two poles that it's tied to.
 - Should a village be closed to strangers? It isn't, so anyone who knows its name can fill its free
-  places and sit silent for good, or join under several names to get several clues. By joining and
-  leaving very fast, they can also get a slow reader dropped from a game, for falling behind on the
-  news. A password for the village would keep them out.
+  places and sit silent for good, or join under several names to get several clues. A password
+  for the village would keep them out.
 - Should a player whose connection drops get their seat back? They don't, since nothing shows that
   it's the same person. Their name also stays taken until the server notices the drop.
 
@@ -22,6 +21,7 @@
 5. My clue is true, and nobody is shown it, or the waterspout, before the fish fall.
 6. Nobody strings a net out of turn, above its poles, or through another net.
 7. A villager who leaves, dawdles or stops reading can't hold up the game.
+8. During a game, nothing that a watcher or an outsider does reaches a player.
 
 ## Other rules
 - A name, of a player or a village, is 1 to 16 ASCII letters or digits. Case is ignored everywhere.
@@ -38,6 +38,7 @@
 - A refused net doesn't cost the turn. After two minutes, the turn is passed for you.
 - If you leave or your connection drops, your nets stay up and can still win, but your turns are skipped.
 - Whoever joins during a game watches it with no clue, even under the name of a player who left.
+  Nobody else is told when a watcher arrives or leaves during a game.
 - Equal catches share the win, and nobody wins with nothing.
 - A connection is closed after a line over 256 bytes, when it falls 32 KB of news behind, when it
   reads nothing of what's being written for a minute, or after ten silent minutes before joining or in mid-line.

@@ -86,6 +86,12 @@ pub fn Game.new(players: [Name], take roofs: Roofs, secret_seed: i128) -> Game {
 
 pub fn Game.players(self) -> List<Name> { @seats.map(seat => seat.name) }
 
+pub fn Game.has_player(self, name: Name) -> Bool {
+  claim result == @is_playing(name)
+
+  @seats.any(seat => seat.name == name and not seat.has_left)
+}
+
 // Someone who takes the name of a player who left doesn't get that player's clue.
 pub fn Game.clue_for(self, name: Name) -> Clue? {
   claim (result is not none) == @is_playing(name)

@@ -93,7 +93,7 @@ pub fn Village.join(edit self, name: Name) {
 
   if @villagers.any(villager => villager.name == name) { fail JoinRefusal.name_taken }
   if @villagers.size >= max_villagers { fail JoinRefusal.village_full }
-  @tell_everyone("{name} arrives.")
+  if not @is_onlooker(name) { @tell_everyone("{name} arrives.") }
   @villagers.push(Villager { name })
   @tell(name, "Welcome, {name}. In the village: {@roll().join(", ")}.")
   @tell(
@@ -115,6 +115,8 @@ pub fn Village.leave(edit self, name: Name, now: MonotonicTime) {
         and next.turns_taken == was.game.turns_taken
     }
   }
+
+  if @is_onlooker(name) { return @villagers.retain(villager => villager.name != name) }
 
   under_way = @play.take()
   @see_off(name)
@@ -272,6 +274,12 @@ fn Village.see_off(edit self, name: Name) {
 
   @villagers.retain(villager => villager.name != name)
   @tell_everyone("{name} leaves.")
+}
+
+// Whether a game is under way without this person. Nobody is told when they come or go, or they
+// could bury a player in news.
+fn Village.is_onlooker(self, name: Name) -> Bool {
+  @play is some(play) and not play.game.has_player(name)
 }
 
 fn Village.roll(self) -> List<Name> { @villagers.map(villager => villager.name) }

@@ -68,6 +68,7 @@ proof fn views_agree(one: Game, other: Game, viewer: Name) {
   claim one.clue_for(viewer) == other.clue_for(viewer)
   claim one.player_to_move() == other.player_to_move()
   claim one.players() == other.players()
+  claim every name: Name { one.is_playing(name) == other.is_playing(name) }
   claim if view(one, viewer) returns a and view(other, viewer) returns b { a == b }
   claim if whose_turn(one, viewer) returns a and whose_turn(other, viewer) returns b { a == b }
   claim if turn_news(one, viewer) returns a and turn_news(other, viewer) returns b { a == b }

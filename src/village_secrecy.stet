@@ -69,6 +69,7 @@ pub fn leaving_keeps_secrets(
     game.leaving_looks_alike(a.game, b.game, viewer, name)
   }
 
+  proof filters_agree(one.villagers, other.villagers, viewer, name)
   one.leave(name, now)
   other.leave(name, now)
 

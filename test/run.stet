@@ -1,5 +1,5 @@
-// Plays the largest game in many villages at once, against the built server on real sockets. Its
-// path is in PROGRAM, and a free port is in PORT.
+// Tries the largest cases against the built server on real sockets. Its path is in PROGRAM, and a
+// free port is in PORT.
 import exec
 import net
 import settings
@@ -9,6 +9,7 @@ import unix
 const village_count = 100
 const seat_count = 4
 const shower_kilograms = 190
+const visit_count = 30_000
 
 // Reads until `marker` has arrived, and returns all that was read.
 fn read_past(client: net.Conn, marker: Str) -> Text {
@@ -20,11 +21,11 @@ fn read_past(client: net.Conn, marker: Str) -> Text {
   text
 }
 
-fn gather(port: net.Port, village: Int) -> List<net.Conn> {
+fn gather(port: net.Port, village: Str, size: Size) -> List<net.Conn> {
   var clients = List<net.Conn>()
-  for seat in 0..seat_count {
+  for seat in 0..size {
     client = net.connect("127.0.0.1", port)
-    client.add("join v{village} p{seat}\n".bytes)
+    client.add("join {village} p{seat}\n".bytes)
     _ = read_past(client, "Welcome, p{seat}.")
     clients.push(client)
   }
@@ -62,6 +63,31 @@ fn play_village(clients: [net.Conn]) {
   if kilograms_accounted_for(report) != shower_kilograms { panic("fish were lost in: {report}") }
 }
 
+// The players read nothing during the visits, and then play their game out.
+fn pester_players(port: net.Port) {
+  clients = gather(port, "reef", 2)
+  clients[0].add("start\n".bytes)
+  openings = clients.map(client => read_past(client, "turn (1 of 3)"))
+  for _ in 0..visit_count {
+    visitor = net.connect("127.0.0.1", port)
+    visitor.add("join reef mallorymallory12\nquit\n".bytes)
+    _ = read_past(visitor, "You can watch")
+    while visitor.next() is not none {}
+  }
+
+  _ = tasks.map_index(2, seat => {
+    var heard = copy openings[seat]
+    for round in 1..=3 {
+      prompt = "Your turn ({round} of 3)"
+      if not heard.contains(prompt) { heard.add(read_past(clients[seat], prompt)) }
+      clients[seat].add("pass\n".bytes)
+    }
+
+    heard.add(read_past(clients[seat], "Type start to play again."))
+    if heard.contains("mallory") { panic("a player heard of the visitor") }
+  })
+}
+
 fn main() {
   program = Env.get("PROGRAM") else panic("PROGRAM isn't set")
   port = settings.port("PORT") else panic("PORT isn't set")
@@ -73,8 +99,9 @@ fn main() {
   rival = exec.run(command, timeout: 30s)
   if rival.status is not :exited(1) { panic("a second server on the same port didn't fail") }
 
-  villages = List.filled_by(village_count, village => gather(port, village))
+  villages = List.filled_by(village_count, village => gather(port, "v{village}", seat_count))
   _ = tasks.map(villages, clients => play_village(clients))
+  pester_players(port)
 
   // On Windows, :term is a kill.
   stopped = exec.stop(server, :term, 10s)
