@@ -1,17 +1,11 @@
 # Notes
 
 ## Open questions about the spec
-- Does "wide weak mesh or small strong mesh" describe the holes or the net? It's taken as both: a
-  wide net covers more of the village and lets small fish through, and a small one stops them all.
-- Do fish land one at a time? They're taken to fall together, so a net is judged once, on all that
-  reaches it, and the order of the fish never matters. What a torn net dumps falls straight down.
-- What does a rooftop have to do with a net's height? Each is taken to have a pole, and a net can
-  hang no higher than the shorter of the two poles that it's tied to.
-- Should a village be closed to strangers? It isn't, so anyone who knows its name can fill its free
-  places and sit silent for good, or join under several names to get several clues. A password
-  for the village would keep them out.
-- Should a player whose connection drops get their seat back? They don't, since nothing shows that
-  it's the same person. Their name also stays taken until the server notices the drop.
+- Is a player "cut off" before the server has noticed? They're taken not to be. So if the fish fall
+  while a dead connection still seems alive, the report goes there, and `rejoin` doesn't repeat it.
+- Should one client be able to use up the 1,000 held seats? Today it can, by starting games and
+  dropping them. Anyone else's drop is then a leaving at once, which is an exception to rule 8.
+- Should guesses at a password be slowed down? They aren't, so a short one is soon found.
 
 ## Rules that must always hold
 1. Every fish ends in exactly one net or on the ground.
@@ -22,25 +16,51 @@
 6. Nobody strings a net out of turn, above its poles, or through another net.
 7. A villager who leaves, dawdles or stops reading can't hold up the game.
 8. During a game, nothing that a watcher or an outsider does reaches a player.
+9. Only my key gets my seat and my clue, nobody else is shown it, and only the password gets a
+   newcomer into a closed village.
+10. Dropping and coming back never gives anyone more time or another turn.
 
 ## Other rules
-- A name, of a player or a village, is 1 to 16 ASCII letters or digits. Case is ignored everywhere.
-- Anyone may join a village that has room. It vanishes when its last villager leaves.
+- A name, of a player or a village, is 1 to 16 ASCII letters or digits, and so is a password. Case
+  is ignored everywhere.
+- A village is closed if its founder gave a password, and otherwise open. It stays so until it
+  vanishes, when its last villager leaves. A password is never shown.
+- A closed village refuses a wrong or missing password, and an open one refuses any password. That
+  comes before the refusals for a taken name or a full village, and nobody inside hears of it.
 - Any villager may start a game, which seats everyone present in a random order that repeats each round.
 - Each game has new poles and a new spout, and no score carries over.
 - The spout bursts over a square from C3 to H8, and always drops 4 tuna, 14 cod, 18 herring and 24 sprats.
   Each of those squares is equally likely. A fish drifts -2 to 2 columns, and rows, with odds of 1:2:3:2:1.
+- The fish fall together, so a net is judged once, on all that reaches it, and the order of the fish
+  never matters. What a torn net dumps falls straight down.
 - A clue is a track two squares wide that holds 3 to 12 possible squares, and each player's runs a
   different way. With two players they run north-south and west-east. A third and a fourth are diagonal.
 - If a track runs along the edge of C3-H8, each square on its outer line is twice as likely as one
   on its inner line.
-- Only a net's two tied poles limit its height. It passes over or around any others.
+- Wide and small describe both the holes and the net: a wide net covers more of the village and lets
+  small fish through, and a small one stops them all.
+- Each rooftop has a pole, and a net can hang no higher than the shorter of the two that it's tied
+  to. It passes over or around any others.
 - A refused net doesn't cost the turn. After two minutes, the turn is passed for you.
-- If you leave or your connection drops, your nets stay up and can still win, but your turns are skipped.
+- If you leave, your nets stay up and can still win, but your turns are skipped.
 - Whoever joins during a game watches it with no clue, even under the name of a player who left.
   Nobody else is told when a watcher arrives or leaves during a game.
 - Equal catches share the win, and nobody wins with nothing.
+- Each `join` gets a new key of 12 random letters or digits, which is good until that villager leaves.
+- A player whose connection ends during their game, other than by `quit`, is cut off. They keep their
+  name, place, seat and clue for 60 seconds, and their turns come as usual. Then they leave, or sooner
+  if a new game starts. Each drop has its own 60 seconds.
+- Anyone else whose connection ends leaves at once, and so does a player if 1,000 seats are held already.
+- `rejoin` needs the key and no password. It shows the report if the fish fell while they were cut
+  off, and then what `look` shows. Other news that they missed isn't repeated.
+- `rejoin` also takes over from a connection that still seems alive, in a game or not. That one is
+  told so and closed, and nothing that it sends afterwards counts, nor does its closing.
+- Nobody else is told of a drop or a return. A wrong village, name or key gets one and the same
+  refusal, however it's written, and changes nothing.
+- Turns and held seats are checked once a second, so the news of either running out can be that
+  late. A key stops working at 60 seconds exactly.
 - A connection is closed after a line over 256 bytes, when it falls 32 KB of news behind, when it
-  reads nothing of what's being written for a minute, or after ten silent minutes before joining or in mid-line.
+  reads nothing of what's being written for a minute, or after ten silent minutes before joining or in
+  mid-line. For a player in a game, each of those is a drop like any other.
 - When the server is full, a newcomer is refused, or takes the place of a stranger who has yet to
   type anything.
