@@ -4,7 +4,12 @@ import ./grid { Square }
 import ./names { Name, max_name_size }
 import ./nets { Height, Mesh }
 
-pub type Command = join(village: Name, name: Name) | act(Action) | rules | help | quit
+pub type Command =
+  | join(village: Name, name: Name, password: Name?)
+  | act(Action)
+  | rules
+  | help
+  | quit
 
 // What only someone in a village can do.
 pub type Action = start | string(Plan) | pass | look
@@ -14,6 +19,7 @@ pub data BadCommand { advice: Text }
 pub const help = """
   Commands:
     join VILLAGE NAME            enter a village, or found it
+    join VILLAGE NAME PASSWORD   the same, for a village with a password
     start                        begin a game with everyone in the village
     net ROOF ROOF MESH [HEIGHT]  string a net by opposite corners: net C3 F6 wide
     pass                         give up this turn
@@ -26,7 +32,10 @@ pub const help = """
 pub fn parse(line: Str) -> Command {
   lower_case = line.lower_ascii()
   match lower_case.words().list() {
-    ["join", village, name] => :join(parse_name(village), parse_name(name))
+    ["join", village, name] => :join(parse_name(village), parse_name(name), none)
+    ["join", village, name, password] => {
+      :join(parse_name(village), parse_name(name), parse_password(password))
+    }
     ["join", ..] => fail BadCommand { advice: "Write it like this: join cove ann" }
     ["start"] => :act(:start)
     ["net", from, to, mesh] => :act(:string(parse_plan(from, to, mesh)))
@@ -46,6 +55,11 @@ pub fn parse(line: Str) -> Command {
 fn parse_name(word: Str) -> Name {
   Name.of(word)
     else fail BadCommand { advice: "A name has 1 to {max_name_size} letters or digits." }
+}
+
+fn parse_password(word: Str) -> Name {
+  Name.of(word)
+    else fail BadCommand { advice: "A password has 1 to {max_name_size} letters or digits." }
 }
 
 fn parse_plan(from: Str, to: Str, mesh: Str) -> Plan {

@@ -1,12 +1,21 @@
 import ./samples { square }
 
-expect parse("  JOIN  Cove Ann2 ") == :join("cove", "ann2")
-expect parse("join cove abcdefghijklmnop") == :join("cove", "abcdefghijklmnop")
+expect parse("  JOIN  Cove Ann2 ") == :join("cove", "ann2", none)
+expect parse("join cove abcdefghijklmnop") == :join("cove", "abcdefghijklmnop", none)
+expect parse("join cove ann Kelp7") == :join("cove", "ann", "kelp7")
 
-test "a name is short, and can't hold punctuation or control characters" {
+expect parse("join cove ann kelp 7") fails BadCommand {
+  advice: "Write it like this: join cove ann",
+}
+
+test "a name or a password is short, and can't hold punctuation or control characters" {
   name = each("abcdefghijklmnopq", "ann:", "a\u{1b}[2J", "zoë")
   expect parse("join cove {name}") fails BadCommand {
     advice: "A name has 1 to 16 letters or digits.",
+  }
+
+  expect parse("join cove ann {name}") fails BadCommand {
+    advice: "A password has 1 to 16 letters or digits.",
   }
 }
 

@@ -43,7 +43,8 @@ test "a mistake is explained, and the connection stays open" with scenarios {
   with_server(() => {
     advice = "That isn't a command. Type help to see them.\n"
     expect send("ann", "dance\n\n") == greeting + advice
-    expect send("ann", "help\n").contains("join VILLAGE NAME")
+    help = send("ann", "help\n")
+    expect help.contains("join VILLAGE NAME  ") and help.contains("join VILLAGE NAME PASSWORD")
     expect send("ann", "start\n") == "Join a village first, like this: join cove ann\n"
     gather(["ann"])
     expect send("ann", "dance\n\njoin bay ann\n") == "{advice}You're already in a village.\n"
@@ -68,6 +69,54 @@ test "a name is free again once its connection drops" with scenarios {
     expect receive("bob") == "ann leaves.\n"
     expect send("other", "join cove ann\n")
       == "Welcome, ann. In the village: bob, ann.\n{clear_sky}"
+  })
+}
+
+const needs_password = "That village needs its password.\n"
+
+test "only its password gets anyone into a closed village, until it vanishes" with scenarios {
+  with_server(() => {
+    founding = send("ann", "join cove ann Kelp7\n")
+    expect receive("bob") == greeting
+    for line in ["join cove bob", "join cove bob kelp8", "join cove ann"] {
+      expect send("bob", "{line}\n") == needs_password
+    }
+
+    expect receive("ann") == ""
+    entering = send("bob", "join cove bob KELP7\n")
+    expect entering.starts_with("Welcome, bob. In the village: ann, bob.\n")
+    expect receive("ann") == "bob arrives.\n"
+    expect not (founding + entering).lower_ascii().contains("kelp7")
+    for name in ["ann", "bob"] { expect write_bytes(name, "quit\n", 1s).is_closed() }
+
+    gather(["cy"])
+    expect send("di", "join cove di kelp7\n") == "{greeting}That village has no password.\n"
+    expect receive("cy") == ""
+    expect send("di", "join cove di\n").starts_with("Welcome, di. In the village: cy, di.\n")
+  })
+}
+
+test "the password outlasts its founder, and is asked for before there's any word of room"
+    with scenarios {
+  with_server(() => {
+    _ = send("ann", "join cove ann kelp7\n")
+    for name in ["bob", "cy", "di"] { _ = send(name, "join cove {name} kelp7\n") }
+    expect send("ed", "join cove ed\n") == greeting + needs_password
+    expect send("ed", "join cove ed kelp7\n") == "That village is full. Pick another.\n"
+    _ = send("ann", "quit\n")
+    expect send("ed", "join cove ann\n") == needs_password
+  })
+}
+
+test "when three found a village at once, only one of their passwords counts" with scenarios {
+  with_server(() => {
+    passwords: List<Str> = ["", "kelp", "reed"]
+    replies = simulate(
+      only: [],
+      () => tasks.map_index(3, i => send("p{i}", "join cove p{i} {passwords[i]}\n")),
+    )
+    expect replies.count(reply => reply.contains("Welcome")) == 1
+    expect replies.count(reply => reply.ends_with(" password.\n")) == 2
   })
 }
 

@@ -21,9 +21,9 @@ pub fn new() -> SharedState<State> { shared_state.new(State {}, State.visit_tabl
 // A connection's place in a village, which is given up however the connection ends.
 pub unique type Member { village: Name, name: Name } cleanup leave(village, name)
 
-pub fn join(village: Name, name: Name) -> Member {
+pub fn join(village: Name, name: Name, password: Name?) -> Member {
   shared_state.change(Shared, (state, tx) => {
-    state.villages.get_or_insert(village, Village.new()).join(name)
+    state.villages.get_or_insert(village, Village.new(password)).join(name, password)
     tx.wake_all(changes_to(village))
   })
 

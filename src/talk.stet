@@ -36,8 +36,8 @@ fn wait_for_join(edit connection: listener.Connection) -> Member? {
     }
 
     match parsed {
-      :join(village_name, name) => {
-        return state.join(village_name, name) catch refusal {
+      :join(village_name, name, password) => {
+        return state.join(village_name, name, password) catch refusal {
           connection.send("{explain(refusal)}\n")
           continue
         }
@@ -51,8 +51,10 @@ fn wait_for_join(edit connection: listener.Connection) -> Member? {
 }
 
 table explain(refusal: village.JoinRefusal) -> Str {
-  :name_taken   => "Someone in that village has that name. Pick another."
-  :village_full => "That village is full. Pick another."
+  :needs_password  => "That village needs its password."
+  :has_no_password => "That village has no password."
+  :name_taken      => "Someone in that village has that name. Pick another."
+  :village_full    => "That village is full. Pick another."
 }
 
 fn serve_member(edit connection: listener.Connection, member: Member) {
@@ -74,7 +76,7 @@ fn serve_member(edit connection: listener.Connection, member: Member) {
     }
 
     match parsed {
-      :join(_, _) => member.tell("You're already in a village.")
+      :join(_, _, _) => member.tell("You're already in a village.")
       :act(action) => member.act(action)
       :rules => member.tell(rules.text())
       :help => member.tell(command.help)

@@ -9,6 +9,7 @@ import ./names { Name }
 import ./outbox { Outbox }
 import ./report
 import ./roofs
+import ./secrets { Secret }
 import ./spout
 
 pub const max_villagers = spout.Bearing.all.size  // Each needs a clue of a different bearing.
@@ -21,7 +22,17 @@ data Villager { name: Name, outbox: Outbox = Outbox.new() }
 // A game that's under way, and when the player to move runs out of time.
 data Play { game: Game, turn_ends: MonotonicTime }
 
-pub type Village { villagers: List<Villager> = [], play: Play? = none }
+pub type Village { password: Secret?, villagers: List<Villager> = [], play: Play? = none }
+  // A village stays as open or as closed as it was founded.
+  claim every method { @password == old @password }
+
+  // Joining is the only way in.
+  claim every method except [join] {
+    every name: Name {
+      if @has(name) { (old self).has(name) }
+    }
+  }
+
   // There are never too many for a game, and no two share a name, and so a clue.
   claim @villagers.size <= 4
   claim every j, later in @villagers {
@@ -80,17 +91,27 @@ spec fn Village.is_undisturbed_by(self, was: Village, name: Name) -> Bool {
   }
 }
 
-pub type JoinRefusal = name_taken | village_full
+pub type JoinRefusal = needs_password | has_no_password | name_taken | village_full
 
-pub fn Village.new() -> Village { Village {} }
+pub fn Village.new(password: Name?) -> Village {
+  claim result.password == password.map(word => Secret.new(word))
+
+  Village { password: password.map(word => Secret.new(word)) }
+}
 
 pub fn Village.is_empty(self) -> Bool { @villagers.is_empty() }
 
-pub fn Village.join(edit self, name: Name) {
-  claim succeeds == (not (old self).has(name) and (old @villagers).size < 4)
+pub fn Village.join(edit self, name: Name, password: Name?) {
+  spec is_right_password = (old @password) == password.map(word => Secret.new(word))
+  claim succeeds == (is_right_password and not (old self).has(name) and (old @villagers).size < 4)
+
+  // Someone without the password learns nothing of who's inside, and nobody hears of a refusal.
+  claim if not is_right_password { fails :needs_password or fails :has_no_password }
+  claim if fails { identical(self, old self) }
   claim identical(@play, old @play)
   claim @is_undisturbed_by(old self, name)
 
+  @check_password(password)
   if @villagers.any(villager => villager.name == name) { fail JoinRefusal.name_taken }
   if @villagers.size >= max_villagers { fail JoinRefusal.village_full }
   if not @is_onlooker(name) { @tell_everyone("{name} arrives.") }
@@ -100,6 +121,15 @@ pub fn Village.join(edit self, name: Name) {
     name,
     if @play is none { no_game } else { "A game is under way. You can watch, and play the next." },
   )
+}
+
+fn Village.check_password(self, given: Name?) {
+  match @password {
+    none => if given is not none { fail JoinRefusal.has_no_password }
+    some(password) => {
+      if not (given is some(guess) and password.matches(guess)) { fail JoinRefusal.needs_password }
+    }
+  }
 }
 
 pub fn Village.leave(edit self, name: Name, now: MonotonicTime) {

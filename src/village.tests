@@ -5,9 +5,11 @@ import ./samples { terraces }
 import ./spout { Spout }
 import ./fish
 
+fn Village.admit(edit self, name: Name) { @join(name, none) }
+
 fn village_of(names: [Name]) -> Village {
-  var place = Village.new()
-  for name in names { place.join(name) }
+  var place = Village.new(none)
+  for name in names { place.admit(name) }
   place
 }
 
@@ -46,8 +48,7 @@ test "only the player hears why a net was refused" {
 }
 
 test "there's no move to make before a game starts" {
-  var place = Village.new()
-  place.join("ann")
+  var place = village_of(["ann"])
   expect place.reply("ann", each("pass", "look", "net a1 b2 wide")).ends_with("{no_game}\n")
 }
 
@@ -55,7 +56,7 @@ test "a latecomer only watches, even under the name of a player who left" {
   var place = village_at_play(["ann", "bob"], 1)
   place.leave("ann", Clock.monotonic())
   name: Name = each("cy", "ann")
-  place.join(name)
+  place.admit(name)
   expect place.news(name).contains("You can watch")
   seen = place.reply(name, "look")
   expect seen.contains("It's bob's turn") and not seen.contains("clue") and not seen.contains("?")
@@ -149,7 +150,7 @@ type Step =
 // Someone who's away asks to join instead, whatever the step.
 fn Village.take_step(edit self, name: Name, step: Step, now: MonotonicTime) {
   if not @roll().has(name) {
-    return @join(name) catch _ {}
+    return @admit(name) catch _ {}
   }
 
   match step {

@@ -7,6 +7,7 @@ part of village
 // The same people are in both, the viewer has been told the same, and their games look alike.
 spec fn Village.looks_like(self, other: Village, viewer: Name) -> Bool {
   have_heard_the_same(@villagers, other.villagers, viewer)
+    and @password == other.password
     and (@play is none) == (other.play is none)
     and if @play is some(play) and other.play is some(twin) {
       play.turn_ends == twin.turn_ends and play.game.looks_like(twin.game, viewer)
@@ -41,16 +42,18 @@ pub fn joining_keeps_secrets(
   edit other: Village,
   viewer: Name,
   name: Name,
+  password: Name?,
 ) -> ProofOnly<Bool> fails nothing {
   proved require one.looks_like(other, viewer)
   claim result
 
-  is_same_answer = refusal_to_join(edit one, name) == refusal_to_join(edit other, name)
+  is_same_answer =
+    refusal_to_join(edit one, name, password) == refusal_to_join(edit other, name, password)
   proof_only(is_same_answer and one.looks_like(other, viewer))
 }
 
-fn refusal_to_join(edit place: Village, name: Name) -> JoinRefusal? {
-  place.join(name) catch refusal { return refusal }
+fn refusal_to_join(edit place: Village, name: Name, password: Name?) -> JoinRefusal? {
+  place.join(name, password) catch refusal { return refusal }
   none
 }
 
