@@ -6,6 +6,7 @@ import ./nets { Height, Mesh }
 
 pub type Command =
   | join(village: Name, name: Name, password: Name?)
+  | rejoin(village: Text, name: Text, key: Text)  // A misspelled word is just a wrong one.
   | act(Action)
   | rules
   | help
@@ -20,6 +21,7 @@ pub const help = """
   Commands:
     join VILLAGE NAME            enter a village, or found it
     join VILLAGE NAME PASSWORD   the same, for a village with a password
+    rejoin VILLAGE NAME KEY      get your place back after being cut off
     start                        begin a game with everyone in the village
     net ROOF ROOF MESH [HEIGHT]  string a net by opposite corners: net C3 F6 wide
     pass                         give up this turn
@@ -37,6 +39,8 @@ pub fn parse(line: Str) -> Command {
       :join(parse_name(village), parse_name(name), parse_password(password))
     }
     ["join", ..] => fail BadCommand { advice: "Write it like this: join cove ann" }
+    ["rejoin", village, name, key] => :rejoin(village, name, key)
+    ["rejoin", ..] => fail BadCommand { advice: "Write it like this: rejoin VILLAGE NAME KEY" }
     ["start"] => :act(:start)
     ["net", from, to, mesh] => :act(:string(parse_plan(from, to, mesh)))
     ["net", from, to, mesh, height] => {

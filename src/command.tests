@@ -8,6 +8,12 @@ expect parse("join cove ann kelp 7") fails BadCommand {
   advice: "Write it like this: join cove ann",
 }
 
+expect parse("Rejoin Cove Ann K3Y") == :rejoin("cove", "ann", "k3y")
+
+expect parse("rejoin cove ann") fails BadCommand {
+  advice: "Write it like this: rejoin VILLAGE NAME KEY",
+}
+
 test "a name or a password is short, and can't hold punctuation or control characters" {
   name = each("abcdefghijklmnopq", "ann:", "a\u{1b}[2J", "zoë")
   expect parse("join cove {name}") fails BadCommand {

@@ -23,14 +23,30 @@ fn gather(names: [Str]) {
   for name in names { _ = receive(name) }
 }
 
+// The line that a welcome ends by telling its villager to type.
+fn rejoin_line(welcome: Str) -> Text {
+  welcome.cut_text("If you're cut off, type: ").1 else panic("no key in: {welcome}")
+}
+
+fn key_in(line: Str) -> Text { line.words().last() else panic("no key") }
+
+// Hides the key that ends a welcome, since it's random.
+fn masked(welcome: Str) -> Text {
+  key = key_in(welcome)
+  expect key.size == 12
+  welcome.replace(key, "KEY")
+}
+
+fn welcome(village: Str, name: Str, roll: Str) -> Text {
+  "Welcome, {name}. In the village: {roll}.\n{clear_sky}If you're cut off, type: rejoin {village} {name} KEY\n"
+}
+
 test "villagers hear of each other, and other villages don't" with scenarios {
   with_server(() => {
     expect receive("ann") == greeting
-    expect send("ann", "join cove ann\r\n") == "Welcome, ann. In the village: ann.\n{clear_sky}"
-    expect send("cy", "join bay ann\n")
-      == "{greeting}Welcome, ann. In the village: ann.\n{clear_sky}"
-    expect send("bob", "join cove bob\n")
-      == "{greeting}Welcome, bob. In the village: ann, bob.\n{clear_sky}"
+    expect masked(send("ann", "join cove ann\r\n")) == welcome("cove", "ann", "ann")
+    expect masked(send("cy", "join bay ann\n")) == greeting + welcome("bay", "ann", "ann")
+    expect masked(send("bob", "join cove bob\n")) == greeting + welcome("cove", "bob", "ann, bob")
     expect receive("ann") == "bob arrives.\n"
 
     expect write_bytes("bob", "quit\n", 1s).is_closed()
@@ -45,6 +61,7 @@ test "a mistake is explained, and the connection stays open" with scenarios {
     expect send("ann", "dance\n\n") == greeting + advice
     help = send("ann", "help\n")
     expect help.contains("join VILLAGE NAME  ") and help.contains("join VILLAGE NAME PASSWORD")
+    expect help.contains("rejoin VILLAGE NAME KEY")
     expect send("ann", "start\n") == "Join a village first, like this: join cove ann\n"
     gather(["ann"])
     expect send("ann", "dance\n\njoin bay ann\n") == "{advice}You're already in a village.\n"
@@ -67,8 +84,7 @@ test "a name is free again once its connection drops" with scenarios {
     expect send("other", "join cove ann\n").ends_with("has that name. Pick another.\n")
     close("ann")
     expect receive("bob") == "ann leaves.\n"
-    expect send("other", "join cove ann\n")
-      == "Welcome, ann. In the village: bob, ann.\n{clear_sky}"
+    expect masked(send("other", "join cove ann\n")) == welcome("cove", "ann", "bob, ann")
   })
 }
 
@@ -129,12 +145,23 @@ test "when three ask for the last place at once, one gets it" with scenarios {
   })
 }
 
+data Player { name: Text, rejoin_line: Text }
+
+fn enter(name: Str) -> Player {
+  Player { name, rejoin_line: rejoin_line(send(name, "join cove {name}\n")) }
+}
+
 // Starts a game for ann and bob, and returns them in their order of play.
-fn start_game() -> (Text, Text) {
-  gather(["ann", "bob"])
+fn seat_players() -> (Player, Player) {
+  (ann, bob) = (enter("ann"), enter("bob"))
   is_ann_first = send("ann", "start\n").contains("Your turn (1 of 3)")
   expect receive("bob").contains("Your turn (1 of 3)") != is_ann_first
-  if is_ann_first { ("ann", "bob") } else { ("bob", "ann") }
+  if is_ann_first { (ann, bob) } else { (bob, ann) }
+}
+
+fn start_game() -> (Text, Text) {
+  (first, second) = seat_players()
+  (first.name, second.name)
 }
 
 test "two players take their turns, get the same report, and play again" with scenarios {
@@ -215,6 +242,83 @@ test "a dropped connection hands the turn on" with scenarios {
     (first, second) = start_game()
     close(first)
     expect receive(second).contains("Your turn (1 of 3)")
+  })
+}
+
+const no_place = "No place is kept under that key.\n"
+const rejoined_elsewhere = "You've rejoined elsewhere. Goodbye.\n"
+
+test "a player's own key takes over from a connection that still seems alive" with scenarios {
+  with_server(() => {
+    (first, second) = seat_players()
+    (name, key) = (first.name, key_in(first.rejoin_line))
+    seen = send(name, "look\n")
+    expect receive("new") == greeting
+    wrong_ways = [
+      "cove {name} {key_in(second.rejoin_line)}",
+      "cove {second.name} {key}",
+      "cove cy {key}",
+      "bay {name} {key}",
+      "cove {name} {key[..11]}",
+      "cove {name} {key}{key}",
+      "c.ove {name} {key}",
+      "cove zoë {key}",
+    ]
+    for words in wrong_ways { expect send("new", "rejoin {words}\n") == no_place }
+    expect send(second.name, first.rejoin_line) == "You're already in a village.\n"
+    expect receive(name) == ""
+
+    expect send("new", first.rejoin_line.upper_ascii()) == "Welcome back, {name}.\n{seen}"
+    last_words = write_bytes(name, "", 1s)
+    expect last_words.bytes() == rejoined_elsewhere.bytes and last_words.is_closed()
+    close(name)
+    wait(90s)
+    expect receive(second.name) == ""
+    expect send("new", "pass\n").starts_with("{name} passes.\n")
+  })
+}
+
+test "a key works between games and needs no password, until its villager leaves" with scenarios {
+  with_server(() => {
+    line = rejoin_line(send("ann", "join cove ann kelp7\n"))
+    _ = send("bob", "join cove bob kelp7\n")
+    expect receive("ann") == "bob arrives.\n"
+    expect send("new", line)
+      == "{greeting}Welcome back, ann.\nIn the village: ann, bob.\n{clear_sky}"
+    expect receive("ann") == rejoined_elsewhere
+
+    _ = send("new", "quit\n")
+    expect receive("bob") == "ann leaves.\n"
+    expect send("newer", line) == greeting + no_place
+    expect rejoin_line(send("newer", "join cove ann kelp7\n")) != line
+    expect send("newest", line) == greeting + no_place
+  })
+}
+
+test "an old connection's lines don't count, even once its name is someone else's" with scenarios {
+  with_server(() => {
+    ann = enter("ann")
+
+    // Her socket is full, so the server has yet to read her last two lines.
+    _ = write_bytes("ann", "rules\n".repeat(200) + "start\nquit\n", 0s)
+    wait(1s)
+    expect send("new", ann.rejoin_line + "quit\n").contains("Welcome back, ann.")
+    expect send("other", "join cove ann\n").contains("In the village: ann.")
+    expect receive("ann").ends_with(rejoined_elsewhere)
+    expect send("other", "look\n") == "In the village: ann.\n{clear_sky}"
+  })
+}
+
+test "when three rejoin with one key at once, one is left with the seat" with scenarios {
+  with_server(() => {
+    (first, second) = seat_players()
+    replies = simulate(only: [], () => tasks.map_index(3, i => send("p{i}", first.rejoin_line)))
+    heard = List.filled_by(3, i => replies[i] + receive("p{i}"))
+    expect heard.count(text => text.contains(rejoined_elsewhere)) == 2
+    expect receive(first.name) == rejoined_elsewhere and receive(second.name) == ""
+
+    last = heard.find_where(text => not text.contains(rejoined_elsewhere)) else panic("no seat")
+    expect send("p{last}", "pass\n").starts_with("{first.name} passes.\n")
   })
 }
 

@@ -11,6 +11,11 @@ pub type Outbox { pub readonly text: Text = "", pub readonly is_last: Bool = fal
 
 pub fn Outbox.new() -> Outbox { Outbox {} }
 
+// For a connection whose villager has come back on another.
+pub fn Outbox.superseded() -> Outbox {
+  Outbox { text: "You've rejoined elsewhere. Goodbye.\n", is_last: true }
+}
+
 pub fn Outbox.add(edit self, message: Str) {
   if @is_last { return }
   @is_last = @text.size + message.size >= max_size

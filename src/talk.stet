@@ -42,6 +42,12 @@ fn wait_for_join(edit connection: listener.Connection) -> Member? {
           continue
         }
       }
+      :rejoin(village_name, name, key) => {
+        return state.rejoin(village_name, name, key) catch _ {
+          connection.send("No place is kept under that key.\n")
+          continue
+        }
+      }
       :act(_) => connection.send("Join a village first, like this: join cove ann\n")
       :rules => connection.send("{rules.text()}\n")
       :help => connection.send("{command.help}\n")
@@ -76,7 +82,7 @@ fn serve_member(edit connection: listener.Connection, member: Member) {
     }
 
     match parsed {
-      :join(_, _, _) => member.tell("You're already in a village.")
+      :join(_, _, _) | :rejoin(_, _, _) => member.tell("You're already in a village.")
       :act(action) => member.act(action)
       :rules => member.tell(rules.text())
       :help => member.tell(command.help)

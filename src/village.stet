@@ -17,12 +17,19 @@ pub const turn_time = 2m
 
 const no_game = "The sky is clear. Type start when everyone is here."
 
-data Villager { name: Name, outbox: Outbox = Outbox.new() }
+pub type ConnectionId = distinct Int
+
+data Villager { name: Name, key: Secret, connection: ConnectionId, outbox: Outbox = Outbox.new() }
 
 // A game that's under way, and when the player to move runs out of time.
 data Play { game: Game, turn_ends: MonotonicTime }
 
-pub type Village { password: Secret?, villagers: List<Villager> = [], play: Play? = none }
+pub type Village {
+  name: Name,
+  password: Secret?,
+  villagers: List<Villager> = [],
+  play: Play? = none,
+}
   // A village stays as open or as closed as it was founded.
   claim every method { @password == old @password }
 
@@ -92,16 +99,17 @@ spec fn Village.is_undisturbed_by(self, was: Village, name: Name) -> Bool {
 }
 
 pub type JoinRefusal = needs_password | has_no_password | name_taken | village_full
+pub data NoPlaceKept {}
 
-pub fn Village.new(password: Name?) -> Village {
+pub fn Village.new(take name: Name, password: Name?) -> Village {
   claim result.password == password.map(word => Secret.new(word))
 
-  Village { password: password.map(word => Secret.new(word)) }
+  Village { name, password: password.map(word => Secret.new(word)) }
 }
 
 pub fn Village.is_empty(self) -> Bool { @villagers.is_empty() }
 
-pub fn Village.join(edit self, name: Name, password: Name?) {
+pub fn Village.join(edit self, name: Name, password: Name?, key: Name, connection: ConnectionId) {
   spec is_right_password = (old @password) == password.map(word => Secret.new(word))
   claim succeeds == (is_right_password and not (old self).has(name) and (old @villagers).size < 4)
 
@@ -115,12 +123,13 @@ pub fn Village.join(edit self, name: Name, password: Name?) {
   if @villagers.any(villager => villager.name == name) { fail JoinRefusal.name_taken }
   if @villagers.size >= max_villagers { fail JoinRefusal.village_full }
   if not @is_onlooker(name) { @tell_everyone("{name} arrives.") }
-  @villagers.push(Villager { name })
+  @villagers.push(Villager { name, key: Secret.new(key), connection })
   @tell(name, "Welcome, {name}. In the village: {@roll().join(", ")}.")
   @tell(
     name,
     if @play is none { no_game } else { "A game is under way. You can watch, and play the next." },
   )
+  @tell(name, "If you're cut off, type: rejoin {@name} {name} {key}")
 }
 
 fn Village.check_password(self, given: Name?) {
@@ -130,6 +139,22 @@ fn Village.check_password(self, given: Name?) {
       if not (given is some(guess) and password.matches(guess)) { fail JoinRefusal.needs_password }
     }
   }
+}
+
+// Gives the villager's place to a new connection, which is brought up to date in place of any news
+// that was waiting.
+pub fn Village.rejoin(edit self, name: Name, key: Str, connection: ConnectionId) {
+  edit villager = @villagers.first_where(one => one.name == name) else fail NoPlaceKept {}
+  if not villager.key.matches(key) { fail NoPlaceKept {} }
+
+  villager.connection = connection
+  villager.outbox = Outbox.new()
+  @tell(name, "Welcome back, {name}.")
+  @look(name)
+}
+
+pub fn Village.is_connected(self, name: Name, connection: ConnectionId) -> Bool {
+  @villagers.any(villager => villager.name == name and villager.connection == connection)
 }
 
 pub fn Village.leave(edit self, name: Name, now: MonotonicTime) {

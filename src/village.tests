@@ -5,10 +5,12 @@ import ./samples { terraces }
 import ./spout { Spout }
 import ./fish
 
-fn Village.admit(edit self, name: Name) { @join(name, none) }
+fn key_of(name: Name) -> Name { "keyof{name}" }
+
+fn Village.admit(edit self, name: Name) { @join(name, none, key_of(name), ConnectionId(0)) }
 
 fn village_of(names: [Name]) -> Village {
-  var place = Village.new(none)
+  var place = Village.new("cove", none)
   for name in names { place.admit(name) }
   place
 }
@@ -141,6 +143,7 @@ type Near = Int where 2 <= it <= 5
 
 type Step =
   | come_or_go
+  | rejoin
   | start
   | look
   | pass
@@ -155,6 +158,7 @@ fn Village.take_step(edit self, name: Name, step: Step, now: MonotonicTime) {
 
   match step {
     :come_or_go => @leave(name, now)
+    :rejoin => @rejoin(name, key_of(name), ConnectionId(1)) catch _ { panic("{name} has a key") }
     :start => @act(name, :start, now)
     :look => @act(name, :look, now)
     :pass => @act(name, :pass, now)

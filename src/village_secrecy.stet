@@ -7,6 +7,7 @@ part of village
 // The same people are in both, the viewer has been told the same, and their games look alike.
 spec fn Village.looks_like(self, other: Village, viewer: Name) -> Bool {
   have_heard_the_same(@villagers, other.villagers, viewer)
+    and @name == other.name
     and @password == other.password
     and (@play is none) == (other.play is none)
     and if @play is some(play) and other.play is some(twin) {
@@ -43,17 +44,25 @@ pub fn joining_keeps_secrets(
   viewer: Name,
   name: Name,
   password: Name?,
+  key: Name,
+  connection: ConnectionId,
 ) -> ProofOnly<Bool> fails nothing {
   proved require one.looks_like(other, viewer)
   claim result
 
-  is_same_answer =
-    refusal_to_join(edit one, name, password) == refusal_to_join(edit other, name, password)
+  is_same_answer = refusal_to_join(edit one, name, password, key, connection)
+    == refusal_to_join(edit other, name, password, key, connection)
   proof_only(is_same_answer and one.looks_like(other, viewer))
 }
 
-fn refusal_to_join(edit place: Village, name: Name, password: Name?) -> JoinRefusal? {
-  place.join(name, password) catch refusal { return refusal }
+fn refusal_to_join(
+  edit place: Village,
+  name: Name,
+  password: Name?,
+  key: Name,
+  connection: ConnectionId,
+) -> JoinRefusal? {
+  place.join(name, password, key, connection) catch refusal { return refusal }
   none
 }
 
