@@ -1,7 +1,7 @@
 // These tests run the real main on a simulated network and clock, so a wait takes no time and a
 // race can be repeated.
 import tasks
-import server/scenarios { checkpoint, close, send_sigterm, wait, write_bytes }
+import server/scenarios { Checkpoint, checkpoint, close, send_sigterm, wait, write_bytes }
 
 const greeting = "Nets Over the Village. Type join VILLAGE NAME to play, or rules, or help.\n"
 const clear_sky = "The sky is clear. Type start when everyone is here.\n"
@@ -237,11 +237,13 @@ test "when both players want the same spot at once, the one whose turn it is get
   })
 }
 
-test "a dropped connection hands the turn on" with scenarios {
+test "a player who quits hands the turn on at once" with scenarios {
   with_server(() => {
-    (first, second) = start_game()
-    close(first)
-    expect receive(second).contains("Your turn (1 of 3)")
+    (first, second) = seat_players()
+    _ = send(first.name, "quit\n")
+    heard = receive(second.name)
+    expect heard.starts_with("{first.name} leaves.\n") and heard.contains("Your turn (1 of 3)")
+    expect send("new", first.rejoin_line) == greeting + no_place
   })
 }
 
@@ -322,6 +324,135 @@ test "when three rejoin with one key at once, one is left with the seat" with sc
   })
 }
 
+// Waits until this long after the checkpoint.
+fn wait_until(since: Checkpoint, elapsed: Duration) {
+  wait(elapsed - Duration.from_ms(checkpoint().at - since.at))
+}
+
+test "a player who's cut off comes back to the same clue, and the same deadline" with scenarios {
+  with_server(() => {
+    (first, second) = seat_players()
+    turn_began = checkpoint()
+    seen = send(first.name, "look\n")
+    expect seen.contains("Your clue") and seen.contains("Your turn (1 of 3).")
+    wait_until(turn_began, 10s)
+    close(first.name)
+    expect send("new", "join cove {first.name}\n").ends_with("has that name. Pick another.\n")
+
+    // The second drop lasts past the end of the first one's 60 seconds.
+    for back_at in [40s, 95s] {
+      wait_until(turn_began, back_at)
+      expect send(first.name, first.rejoin_line) == "{greeting}Welcome back, {first.name}.\n{seen}"
+      if back_at == 40s { close(first.name) }
+    }
+
+    wait_until(turn_began, 118s)
+    expect receive(second.name) == ""
+    wait_until(turn_began, 121s)
+    expect receive(second.name).starts_with("{first.name} is out of time.\n")
+  })
+}
+
+test "a player who doesn't come back leaves after 60 seconds, and hands the turn on"
+    with scenarios {
+  with_server(() => {
+    (first, second) = seat_players()
+    close(first.name)
+    wait(58s)
+    expect receive(second.name) == ""
+    wait(2s)
+    heard = receive(second.name)
+    expect heard.starts_with("{first.name} leaves.\n") and heard.contains("Your turn (1 of 3)")
+
+    expect send("new", first.rejoin_line) == greeting + no_place
+    again = send("new", "join cove {first.name}\n")
+    expect again.contains("You can watch") and rejoin_line(again) != first.rejoin_line
+    expect not send("new", "look\n").contains("clue")
+  })
+}
+
+test "a return that races the 60 seconds either keeps the seat or loses it" with scenarios {
+  with_server(() => {
+    (first, second) = seat_players()
+    close(first.name)
+    wait(59s + 250ms * each(0..10))
+    is_back = send("new", first.rejoin_line).contains("Welcome back")
+    wait(5s)
+    expect receive(second.name).contains("{first.name} leaves.\n") != is_back
+  })
+}
+
+test "a cut-off player's turn runs out as usual" with scenarios {
+  with_server(() => {
+    (first, second) = seat_players()
+    wait(100s)
+    close(first.name)
+    wait(25s)
+    expect receive(second.name).starts_with("{first.name} is out of time.\n")
+    expect send("new", first.rejoin_line + "pass\n")
+      .ends_with("It's {second.name}'s turn (1 of 3).\nIt isn't your turn.\n")
+  })
+}
+
+test "a watcher can take over their own connection, but leaves at once if it drops" with scenarios {
+  with_server(() => {
+    (first, second) = start_game()
+    cy = enter("cy")
+    seen = send("cy", "look\n")
+    expect send("new", cy.rejoin_line) == "{greeting}Welcome back, cy.\n{seen}"
+    close("new")
+    expect receive(first) == "" and receive(second) == ""
+    expect send("new", cy.rejoin_line) == greeting + no_place
+  })
+}
+
+// Passes every turn, and cuts the first player off before the last. Returns what the second hears
+// from then on.
+fn finish_without(first: Player, second: Player) -> Text {
+  for player in [first, second, first, second, first] { _ = send(player.name, "pass\n") }
+  close(first.name)
+  _ = receive(second.name)
+  send(second.name, "pass\n")
+}
+
+test "a new game starts without anyone who's still cut off" with scenarios {
+  with_server(() => {
+    (first, second) = seat_players()
+    _ = finish_without(first, second)
+    expect send(second.name, "start\n")
+      .starts_with("{first.name} leaves.\nA waterspout is coming! Order of play: {second.name}.\n")
+    expect send("new", first.rejoin_line) == greeting + no_place
+  })
+}
+
+test "a village lasts, password and all, while its only player is cut off" with scenarios {
+  with_server(() => {
+    line = rejoin_line(send("ann", "join bay ann kelp7\n"))
+    _ = send("ann", "start\nnet c3 d4 small 1\n")
+    close("ann")
+    wait(58s)
+    expect send("bob", "join bay bob\n") == greeting + needs_password
+    if each(true, false) {
+      seen = send("ann", line)
+      expect seen.contains("net 1 (ann, small, C3-D4, height 1)\n")
+      expect seen.contains("Your turn (2 of 3).")
+    } else {
+      wait(3s)
+      expect masked(send("bob", "join bay bob\n")) == welcome("bay", "bob", "bob")
+      expect send("ann", line) == greeting + no_place
+    }
+  })
+}
+
+test "a line that's too long is a drop like any other" with scenarios {
+  with_server(() => {
+    (first, second) = seat_players()
+    expect send(first.name, "x".repeat(1000)) == "That line is too long. Goodbye.\n"
+    expect receive(second.name) == ""
+    expect send("new", first.rejoin_line).contains("Your turn (1 of 3).")
+  })
+}
+
 test "a player has two minutes, which looking and mistakes don't extend" with scenarios {
   with_server(() => {
     (first, second) = start_game()
@@ -352,13 +483,16 @@ test "a player who stops reading doesn't hold up the others" with scenarios {
   with_server(() => {
     (first, second) = start_game()
 
-    // The first player asks for far more maps than a socket holds, and reads none of them.
-    _ = write_bytes(first, "look\n".repeat(500), 0s)
-    wait(55s)
+    // The first player asks for far more maps than a socket holds, and reads none of them. They're
+    // cut off after a minute, and leave after another.
+    _ = write_bytes(first, "pass\n" + "look\n".repeat(500), 0s)
+    wait(30s)
+    _ = send(second, "pass\n")
+    wait(85s)
     expect receive(second) == ""
     wait(10s)
     expect receive(second).starts_with("{first} leaves.\n")
-    expect send(second, "look\n").contains("Your turn (1 of 3)")
+    expect send(second, "look\n").contains("Your turn (2 of 3)")
   })
 }
 
@@ -404,9 +538,9 @@ test "a player who stops in mid-line loses their turns, and later their connecti
     expect send(first, "net c3") == ""
     wait(2m)
     expect receive(second).starts_with("{first} is out of time.\n")
-    wait(7m)
+    wait(8m + 50s)
     expect not receive(second).contains("leaves")
-    wait(1m)
+    wait(10s)
     expect receive(second).contains("{first} leaves.\n")
   })
 }

@@ -1,6 +1,6 @@
 // The villages, which all connections share. A change runs on a draft, so if it fails or panics,
 // the state stays as it was and the other connections carry on.
-import shared_state { SharedState, Table, Visitor }
+import shared_state { SharedState, Table, Tx, Visitor }
 import tasks
 import ./command { Action }
 import ./names { Name }
@@ -29,18 +29,28 @@ fn State.is_connected(self, village: Name, name: Name, connection: ConnectionId)
   @villages.get(village) is some(place) and place.is_connected(name, connection)
 }
 
-// A connection's place in a village, which is given up however the connection ends. Once its
-// villager has rejoined on another connection, nothing that it does counts.
+// Makes a change that other connections may need to hear of, or that may empty the village.
+fn State.change_village<E>(edit self, edit tx: Tx, village: Str, change: fn(edit Village) fails E) {
+  edit place = @villages.at_to_edit(village)
+  change(edit place)
+  if place.is_empty() { @villages.remove(village) }
+  tx.wake_all(changes_to(village))
+}
+
+// A connection's place in a village, which is given up or held however the connection ends. Once
+// its villager has quit, or rejoined on another connection, nothing that it does counts.
 pub unique type Member { village: Name, name: Name, connection: ConnectionId }
-  cleanup leave(village, name, connection)
+  cleanup hang_up(village, name, connection)
 
 pub fn join(village: Name, name: Name, password: Name?) -> Member {
   key = secrets.fresh_key()
   connection = shared_state.change(Shared, (state, tx) => {
     id = state.next_connection()
-    state.villages.get_or_insert(village, Village.new(village, password))
-      .join(name, password, key, id)
-    tx.wake_all(changes_to(village))
+    if not state.villages.has(village) {
+      state.villages.put(village, Village.new(village, password))
+    }
+
+    state.change_village(edit tx, village, (edit place) => place.join(name, password, key, id))
     id
   })
 
@@ -50,24 +60,35 @@ pub fn join(village: Name, name: Name, password: Name?) -> Member {
 pub fn rejoin(village_word: Str, name_word: Str, key: Str) -> Member {
   village = Name.of(village_word) else fail NoPlaceKept {}
   name = Name.of(name_word) else fail NoPlaceKept {}
+  now = Clock.monotonic()
   connection = shared_state.change(Shared, (state, tx) => {
+    if not state.villages.has(village) { fail NoPlaceKept {} }
     id = state.next_connection()
-    edit place = state.villages.get_to_edit(village) else fail NoPlaceKept {}
-    place.rejoin(name, key, id)
-    tx.wake_all(changes_to(village))
+    state.change_village(edit tx, village, (edit place) => place.rejoin(name, key, id, now))
     id
   })
 
   Member { village, name, connection }
 }
 
-fn leave(village: Name, name: Name, connection: ConnectionId) {
+fn hang_up(village: Name, name: Name, connection: ConnectionId) {
   now = Clock.monotonic()
   shared_state.change(Shared, (state, tx) => {
     if not state.is_connected(village, name, connection) { return }
-    state.villages.at_to_edit(village).leave(name, now)
-    if state.villages.at(village).is_empty() { state.villages.remove(village) }
-    tx.wake_all(changes_to(village))
+    state.change_village(edit tx, village, (edit place) => {
+      if place.is_playing(name) { place.hold_seat(name, now) } else { place.leave(name, now) }
+    })
+  })
+}
+
+// Leaves at once, and returns the news that had yet to be sent.
+pub fn Member.quit(self) -> Outbox {
+  now = Clock.monotonic()
+  shared_state.change(Shared, (state, tx) => {
+    if not @is_current(state) { return Outbox.superseded() }
+    unsent = state.villages.at_to_edit(@village).take_outbox(@name)
+    state.change_village(edit tx, @village, (edit place) => place.leave(@name, now))
+    unsent
   })
 }
 
@@ -75,8 +96,7 @@ pub fn Member.act(self, action: Action) {
   now = Clock.monotonic()
   shared_state.change(Shared, (state, tx) => {
     if not @is_current(state) { return }
-    state.villages.at_to_edit(@village).act(@name, action, now)
-    tx.wake_all(changes_to(@village))
+    state.change_village(edit tx, @village, (edit place) => place.act(@name, action, now))
   })
 }
 
@@ -110,25 +130,30 @@ pub fn Member.changes(self) -> tasks.Notify { changes_to(@village) }
 
 // Runs until the server stops. A player's own connection can't do this, since it may be stuck
 // writing to a client that has stopped reading.
-pub fn end_overdue_turns() {
+pub fn enforce_deadlines() {
   while tasks.sleep(1s) is :woke {
     now = Clock.monotonic()
     overdue = shared_state.read(
       Shared,
-      state => state.villages.keys_where((_, place) => place.is_turn_overdue(now)),
+      state => state.villages.keys_where(
+        (_, place) => place.is_turn_overdue(now) or not place.lapsed(now).is_empty()
+      ),
     )
     for village in overdue {
-      tasks.isolated(() => pass_if_overdue(village, now)) catch why {
-        Log.line("couldn't end a turn in {village}: {why}")
+      tasks.isolated(() => end_what_is_overdue(village, now)) catch why {
+        Log.line("couldn't enforce a deadline in {village}: {why}")
       }
     }
   }
 }
 
-fn pass_if_overdue(village: Str, now: MonotonicTime) {
+fn end_what_is_overdue(village: Str, now: MonotonicTime) {
   shared_state.change(Shared, (state, tx) => {
-    if edit state.villages.get_to_edit(village) is some(place) { place.pass_if_overdue(now) }
-    tx.wake_all(changes_to(village))
+    if not state.villages.has(village) { return }
+    state.change_village(edit tx, village, (edit place) => {
+      for name in place.lapsed(now) { place.leave(name, now) }
+      place.pass_if_overdue(now)
+    })
   })
 }
 

@@ -1,11 +1,11 @@
 fn village_count() -> Int { shared_state.read(Shared, state => state.villages.size()) }
 
 test "a village vanishes with its last villager, even in the middle of a game" with Shared = new() {
-  var members: List<Member> = [join("cove", "ann", none), join("cove", "bob", none)]
+  members: List<Member> = [join("cove", "ann", none), join("cove", "bob", none)]
   members[0].act(:start)
-  _ = members.pop()
+  _ = members[1].quit()
   expect village_count() == 1
-  _ = members.pop()
+  _ = members[0].quit()
   expect village_count() == 0
 }
 
@@ -20,6 +20,7 @@ test "nothing that a superseded connection does counts" with Shared = new() {
   old_members[0].act(:pass)
   old_members[0].tell("hello")
   expect old_members[0].take_outbox() == Outbox.superseded()
+  expect old_members[0].quit() == Outbox.superseded()
   old_members.clear()
   expect not member.has_output()
   member.act(:look)

@@ -86,7 +86,7 @@ fn serve_member(edit connection: listener.Connection, member: Member) {
       :act(action) => member.act(action)
       :rules => member.tell(rules.text())
       :help => member.tell(command.help)
-      :quit => return connection.send(member.take_outbox().text)
+      :quit => return connection.send(member.quit().text)
     }
   }
 }

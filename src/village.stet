@@ -14,12 +14,15 @@ import ./spout
 
 pub const max_villagers = spout.Bearing.all.size  // Each needs a clue of a different bearing.
 pub const turn_time = 2m
+const hold_time = 60s
 
 const no_game = "The sky is clear. Type start when everyone is here."
 
 pub type ConnectionId = distinct Int
 
-data Villager { name: Name, key: Secret, connection: ConnectionId, outbox: Outbox = Outbox.new() }
+type Link = connected(ConnectionId) | cut_off(held_until: MonotonicTime)
+
+data Villager { name: Name, key: Secret, link: Link, outbox: Outbox = Outbox.new() }
 
 // A game that's under way, and when the player to move runs out of time.
 data Play { game: Game, turn_ends: MonotonicTime }
@@ -123,7 +126,7 @@ pub fn Village.join(edit self, name: Name, password: Name?, key: Name, connectio
   if @villagers.any(villager => villager.name == name) { fail JoinRefusal.name_taken }
   if @villagers.size >= max_villagers { fail JoinRefusal.village_full }
   if not @is_onlooker(name) { @tell_everyone("{name} arrives.") }
-  @villagers.push(Villager { name, key: Secret.new(key), connection })
+  @villagers.push(Villager { name, key: Secret.new(key), link: :connected(connection) })
   @tell(name, "Welcome, {name}. In the village: {@roll().join(", ")}.")
   @tell(
     name,
@@ -143,18 +146,44 @@ fn Village.check_password(self, given: Name?) {
 
 // Gives the villager's place to a new connection, which is brought up to date in place of any news
 // that was waiting.
-pub fn Village.rejoin(edit self, name: Name, key: Str, connection: ConnectionId) {
+pub fn Village.rejoin(
+  edit self,
+  name: Name,
+  key: Str,
+  connection: ConnectionId,
+  now: MonotonicTime,
+) {
   edit villager = @villagers.first_where(one => one.name == name) else fail NoPlaceKept {}
-  if not villager.key.matches(key) { fail NoPlaceKept {} }
+  if not villager.key.matches(key) or villager.link.has_lapsed(now) { fail NoPlaceKept {} }
 
-  villager.connection = connection
+  villager.link = :connected(connection)
   villager.outbox = Outbox.new()
   @tell(name, "Welcome back, {name}.")
   @look(name)
 }
 
 pub fn Village.is_connected(self, name: Name, connection: ConnectionId) -> Bool {
-  @villagers.any(villager => villager.name == name and villager.connection == connection)
+  @villagers.any(villager => villager.name == name and villager.link == :connected(connection))
+}
+
+pub fn Village.is_playing(self, name: Name) -> Bool {
+  @play is some(play) and play.game.has_player(name)
+}
+
+// The game goes on just as if the player were still connected.
+pub fn Village.hold_seat(edit self, name: Name, now: MonotonicTime) {
+  require @is_playing(name)
+
+  @villagers[@position_of(name)].link = :cut_off(now + hold_time)
+}
+
+// Those who have been cut off for too long, and have yet to be made to leave.
+pub fn Village.lapsed(self, now: MonotonicTime) -> List<Name> {
+  @villagers.filter(villager => villager.link.has_lapsed(now)).map(villager => villager.name)
+}
+
+fn Link.has_lapsed(self, now: MonotonicTime) -> Bool {
+  self is :cut_off(held_until) and now >= held_until
 }
 
 pub fn Village.leave(edit self, name: Name, now: MonotonicTime) {
@@ -249,6 +278,10 @@ fn Village.start(edit self, name: Name, now: MonotonicTime) {
 
   if @play is not none { return @tell(name, "A game is already under way.") }
 
+  while @villagers.first_where(villager => villager.link is :cut_off(_))?.name is some(absent) {
+    @see_off(absent)
+  }
+
   var rng = random.new(fresh_seed()), players = @roll()
   rng.shuffle(edit players)
   @begin_game(Game.new(players, roofs.raise(edit rng), fresh_seed()), now)
@@ -333,15 +366,13 @@ fn Village.see_off(edit self, name: Name) {
 
 // Whether a game is under way without this person. Nobody is told when they come or go, or they
 // could bury a player in news.
-fn Village.is_onlooker(self, name: Name) -> Bool {
-  @play is some(play) and not play.game.has_player(name)
-}
+fn Village.is_onlooker(self, name: Name) -> Bool { @play is not none and not @is_playing(name) }
 
 fn Village.roll(self) -> List<Name> { @villagers.map(villager => villager.name) }
 
 fn Village.position_of(self, name: Name) -> Size {
   @villagers.find_where(villager => villager.name == name)
-    else panic("a villager stays until their connection ends")
+    else panic("a connected villager is in the village")
 }
 
 // The map as this villager may see it, with their clue if they have one.

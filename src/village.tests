@@ -9,6 +9,10 @@ fn key_of(name: Name) -> Name { "keyof{name}" }
 
 fn Village.admit(edit self, name: Name) { @join(name, none, key_of(name), ConnectionId(0)) }
 
+fn Village.come_back(edit self, name: Name, now: MonotonicTime) {
+  @rejoin(name, key_of(name), ConnectionId(1), now)
+}
+
 fn village_of(names: [Name]) -> Village {
   var place = Village.new("cove", none)
   for name in names { place.admit(name) }
@@ -67,6 +71,16 @@ test "a latecomer only watches, even under the name of a player who left" {
   place.leave("bob", Clock.monotonic())
   expect place.news(name).contains("The waterspout bursts")
   expect place.reply(name, "start").contains("Your clue")
+}
+
+test "a seat is held for 60 seconds exactly, whenever the village is next checked" {
+  now = Clock.monotonic()
+  var place = village_at_play(["ann", "bob"], 1)
+  place.hold_seat("bob", now)
+  expect place.lapsed(now + 60s - 1ms) == [] and place.lapsed(now + 60s) == ["bob"]
+  expect place.come_back("bob", now + 60s) fails NoPlaceKept {}
+  place.come_back("bob", now + 60s - 1ms)
+  expect place.lapsed(now + 1h) == []
 }
 
 test "the burst shows the fish that fell, and a player who left can still win with them" {
@@ -143,6 +157,7 @@ type Near = Int where 2 <= it <= 5
 
 type Step =
   | come_or_go
+  | drop
   | rejoin
   | start
   | look
@@ -158,7 +173,8 @@ fn Village.take_step(edit self, name: Name, step: Step, now: MonotonicTime) {
 
   match step {
     :come_or_go => @leave(name, now)
-    :rejoin => @rejoin(name, key_of(name), ConnectionId(1)) catch _ { panic("{name} has a key") }
+    :drop => if @is_playing(name) { @hold_seat(name, now) } else { @leave(name, now) }
+    :rejoin => @come_back(name, now) catch _ { panic("{name} has a key, and is in time") }
     :start => @act(name, :start, now)
     :look => @act(name, :look, now)
     :pass => @act(name, :pass, now)
