@@ -415,6 +415,24 @@ fn finish_without(first: Player, second: Player) -> Text {
   send(second.name, "pass\n")
 }
 
+test "a player who was cut off when the fish fell gets the report, once" with scenarios {
+  with_server(() => {
+    (first, second) = seat_players()
+    report = finish_without(first, second).trim_prefix("{second.name} passes.\n")
+    expect report.starts_with("The waterspout bursts over ")
+    wait(20s)
+    (welcome_back, roll) =
+      ("{greeting}Welcome back, {first.name}.\n", "In the village: ann, bob.\n")
+    expect send("new", first.rejoin_line) == welcome_back + report + roll + clear_sky
+    expect send("newer", first.rejoin_line) == welcome_back + roll + clear_sky
+    expect receive(second.name) == ""
+
+    // Their game is over, so this drop is a leaving.
+    close("newer")
+    expect receive(second.name) == "{first.name} leaves.\n"
+  })
+}
+
 test "a new game starts without anyone who's still cut off" with scenarios {
   with_server(() => {
     (first, second) = seat_players()

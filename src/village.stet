@@ -32,6 +32,7 @@ pub type Village {
   password: Secret?,
   villagers: List<Villager> = [],
   play: Play? = none,
+  last_report: Text = "",  // for players who were cut off when the fish fell
 }
   // A village stays as open or as closed as it was founded.
   claim every method { @password == old @password }
@@ -156,9 +157,13 @@ pub fn Village.rejoin(
   edit villager = @villagers.first_where(one => one.name == name) else fail NoPlaceKept {}
   if not villager.key.matches(key) or villager.link.has_lapsed(now) { fail NoPlaceKept {} }
 
+  was_cut_off = villager.link is :cut_off(_)
   villager.link = :connected(connection)
   villager.outbox = Outbox.new()
   @tell(name, "Welcome back, {name}.")
+
+  // A seat is only held during a game, and never into the next, so this was their game's report.
+  if was_cut_off and @play is none { @tell(name, @last_report) }
   @look(name)
 }
 
@@ -337,10 +342,13 @@ fn Village.begin_turn(edit self, take playing: Game, now: MonotonicTime) {
   claim if not playing.is_over() { all_hear_of_turn(old @villagers, @villagers, playing) }
 
   if playing.burst() is some((burst, after)) {
-    @tell_everyone("The waterspout bursts over {burst.eye.name()}, and it rains fish!")
-    @tell_everyone(chart.after_the_storm(burst.shower, playing.rigging))
-    @tell_everyone(report.story(after, playing.players()))
-    @tell_everyone("Type start to play again.")
+    @last_report = """
+      The waterspout bursts over {burst.eye.name()}, and it rains fish!
+      {chart.after_the_storm(burst.shower, playing.rigging)}
+      {report.story(after, playing.players())}
+      Type start to play again.
+      """
+    @tell_everyone(@last_report)
     @play = none
     return
   }

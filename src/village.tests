@@ -83,6 +83,37 @@ test "a seat is held for 60 seconds exactly, whenever the village is next checke
   expect place.lapsed(now + 1h) == []
 }
 
+test "no amount of news costs a cut-off player their seat, or the report" {
+  now = Clock.monotonic()
+  var place = village_at_play(["ann", "bob"], 1)
+  place.hold_seat("bob", now)
+  for _ in 0..6 {
+    place.pass_if_overdue(place.play?.turn_ends else panic("the game ended early"))
+  }
+
+  ending = place.news("ann").cut_text("The waterspout bursts").1.map(text => copy text)
+    else panic("no burst")
+  for _ in 0..2000 {
+    place.admit("cy")
+    place.leave("cy", now)
+  }
+
+  place.come_back("bob", now)
+  outbox = place.take_outbox("bob")
+  expect outbox.text.starts_with("Welcome back, bob.\nThe waterspout bursts{ending}")
+  expect not outbox.is_last
+}
+
+test "a player who's cut off in a later game isn't shown the report of an earlier one" {
+  var place = village_of(["ann"])
+  _ = place.play_a_game()
+  _ = place.reply("ann", "start")
+  seen = place.reply("ann", "look")
+  place.hold_seat("ann", Clock.monotonic())
+  place.come_back("ann", Clock.monotonic())
+  expect place.news("ann") == "Welcome back, ann.\n{seen}"
+}
+
 test "the burst shows the fish that fell, and a player who left can still win with them" {
   var place = village_at_play(["ann", "bob"], 1)
   (burst, _) = played_out(Game.new(["ann", "bob"], terraces(), 1))
