@@ -8,12 +8,18 @@ import ./outbox { Outbox }
 import ./secrets
 import ./village { ConnectionId, NoPlaceKept, Village }
 
+const max_held_seats = 1000
 const village_changed = tasks.Notify.new()
 
 pub shared port Shared = SharedState<State>
 
-// A village lasts only while someone is in it, so the limit on connections also limits this.
-pub type State { villages: Table<Text, Village> = Table(), connection_count: Size = 0 }
+// A village lasts only while someone is in it, so the limits on connections and on held seats also
+// limit this.
+pub type State {
+  villages: Table<Text, Village> = Table(),
+  held_seat_count: Size = 0,
+  connection_count: Size = 0,
+}
 
 fn State.visit_tables(edit self, edit visitor: Visitor) { @villages.visit(edit visitor) }
 
@@ -29,10 +35,12 @@ fn State.is_connected(self, village: Name, name: Name, connection: ConnectionId)
   @villages.get(village) is some(place) and place.is_connected(name, connection)
 }
 
-// Makes a change that other connections may need to hear of, or that may empty the village.
+// Every change goes through here, apart from those to the caller's own outbox.
 fn State.change_village<E>(edit self, edit tx: Tx, village: Str, change: fn(edit Village) fails E) {
   edit place = @villages.at_to_edit(village)
+  held_before = place.held_seat_count()
   change(edit place)
+  @held_seat_count += place.held_seat_count() - held_before
   if place.is_empty() { @villages.remove(village) }
   tx.wake_all(changes_to(village))
 }
@@ -75,8 +83,13 @@ fn hang_up(village: Name, name: Name, connection: ConnectionId) {
   now = Clock.monotonic()
   shared_state.change(Shared, (state, tx) => {
     if not state.is_connected(village, name, connection) { return }
+    has_room = state.held_seat_count < max_held_seats
     state.change_village(edit tx, village, (edit place) => {
-      if place.is_playing(name) { place.hold_seat(name, now) } else { place.leave(name, now) }
+      if has_room and place.is_playing(name) {
+        place.hold_seat(name, now)
+      } else {
+        place.leave(name, now)
+      }
     })
   })
 }

@@ -1,5 +1,11 @@
 fn village_count() -> Int { shared_state.read(Shared, state => state.villages.size()) }
 
+// The key is the last word of a welcome.
+fn Member.read_key(self) -> Text {
+  welcome = @take_outbox().text
+  welcome.words().last() else panic("no welcome")
+}
+
 test "a village vanishes with its last villager, even in the middle of a game" with Shared = new() {
   members: List<Member> = [join("cove", "ann", none), join("cove", "bob", none)]
   members[0].act(:start)
@@ -12,7 +18,7 @@ test "a village vanishes with its last villager, even in the middle of a game" w
 // The server can have read a line from the old connection just before the new one took over.
 test "nothing that a superseded connection does counts" with Shared = new() {
   var old_members: List<Member> = [join("cove", "ann", none)]
-  key = old_members[0].take_outbox().text.words().last().map(word => copy word) else panic("no key")
+  key = old_members[0].read_key()
   old_members[0].act(:start)
   member = rejoin("cove", "ann", key)
   expect member.take_outbox().text.contains("Your turn (1 of 3)")
@@ -25,4 +31,48 @@ test "nothing that a superseded connection does counts" with Shared = new() {
   expect not member.has_output()
   member.act(:look)
   expect member.take_outbox().text.contains("Your turn (1 of 3)")
+}
+
+// Ann starts a game alone, and her connection ends. Returns her key.
+fn start_and_drop(village: Name) -> Text {
+  member = join(village, "ann", none)
+  key = member.read_key()
+  member.act(:start)
+  key
+}
+
+// Her connection ends again straight away.
+fn can_rejoin(village: Str, key: Str) -> Bool {
+  _ = rejoin(village, "ann", key) catch _ { return false }
+  true
+}
+
+type Freeing = rejoining | lapsing | new_game
+
+test "1,000 seats are held and no more, until one is freed" with Shared = new() {
+  keys = List.filled_by(1001, i => start_and_drop("v{i}"))
+  for i, key in keys { expect can_rejoin("v{i}", key) == (i < 1000) }
+  expect village_count() == 1000
+
+  var members = List<Member>()
+  match each(Freeing.all) {
+    :rejoining => members.push(rejoin("v0", "ann", keys[0]))
+    :lapsing => end_what_is_overdue("v0", Clock.monotonic() + 60s)
+    :new_game => {
+      members.push(join("v0", "bob", none))
+      for turn in 1..=3 {
+        now = Clock.monotonic() + 2m * turn
+        shared_state.change(
+          Shared,
+          (state, _) => state.villages.at_to_edit("v0").pass_if_overdue(now),
+        )
+      }
+
+      members[0].act(:start)
+    }
+  }
+
+  expect can_rejoin("bay", start_and_drop("bay"))
+  expect not can_rejoin("cove", start_and_drop("cove"))
+  members.clear()
 }

@@ -182,6 +182,10 @@ pub fn Village.hold_seat(edit self, name: Name, now: MonotonicTime) {
   @villagers[@position_of(name)].link = :cut_off(now + hold_time)
 }
 
+pub fn Village.held_seat_count(self) -> Int {
+  @villagers.count(villager => villager.link is :cut_off(_))
+}
+
 // Those who have been cut off for too long, and have yet to be made to leave.
 pub fn Village.lapsed(self, now: MonotonicTime) -> List<Name> {
   @villagers.filter(villager => villager.link.has_lapsed(now)).map(villager => villager.name)

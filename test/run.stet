@@ -10,6 +10,7 @@ const village_count = 100
 const seat_count = 4
 const shower_kilograms = 190
 const visit_count = 30_000
+const max_held_seats = 1000
 
 // Reads until `marker` has arrived, and returns all that was read.
 fn read_past(client: net.Conn, marker: Str) -> Text {
@@ -88,6 +89,27 @@ fn pester_players(port: net.Port) {
   })
 }
 
+// Starts a game alone, and is cut off by a line that's too long. The goodbye shows that the server
+// has seen the drop, which keeps the drops in order. Returns the line to rejoin with.
+fn start_and_drop(port: net.Port, village: Str) -> Text {
+  client = net.connect("127.0.0.1", port)
+  client.add("join {village} ann kelp7\nstart\n{"x".repeat(300)}\n".bytes)
+  heard = read_past(client, "Goodbye.")
+  (heard.cut_text("If you're cut off, type: ").1 else panic("no key")).cut('\n').0
+}
+
+fn hold_too_many_seats(port: net.Port) {
+  lines = List.filled_by(max_held_seats + 1, i => start_and_drop(port, "lone{i}"))
+  for i, line in reverse lines {
+    client = net.connect("127.0.0.1", port)
+    client.add("{line}\nquit\n".bytes)
+    _ = read_past(
+      client,
+      if i < max_held_seats { "Your turn (1 of 3)" } else { "No place is kept" },
+    )
+  }
+}
+
 fn main() {
   program = Env.get("PROGRAM") else panic("PROGRAM isn't set")
   port = settings.port("PORT") else panic("PORT isn't set")
@@ -102,6 +124,7 @@ fn main() {
   villages = List.filled_by(village_count, village => gather(port, "v{village}", seat_count))
   _ = tasks.map(villages, clients => play_village(clients))
   pester_players(port)
+  hold_too_many_seats(port)
 
   // On Windows, :term is a kill.
   stopped = exec.stop(server, :term, 10s)
