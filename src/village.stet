@@ -24,6 +24,10 @@ type Link = connected(ConnectionId) | cut_off(held_until: MonotonicTime)
 
 data Villager { name: Name, key: Secret, link: Link, outbox: Outbox = Outbox.new() }
 
+spec fn Villager.is_same_but_for_news(self, other: Villager) -> Bool {
+  @name == other.name and @key == other.key and @link == other.link
+}
+
 // A game that's under way, and when the player to move runs out of time.
 data Play { game: Game, turn_ends: MonotonicTime }
 
@@ -154,17 +158,20 @@ pub fn Village.rejoin(
   connection: ConnectionId,
   now: MonotonicTime,
 ) {
-  edit villager = @villagers.first_where(one => one.name == name) else fail NoPlaceKept {}
-  if not villager.key.matches(key) or villager.link.has_lapsed(now) { fail NoPlaceKept {} }
+  if not @keeps_place_for(name, key, now) { fail NoPlaceKept {} }
 
-  was_cut_off = villager.link is :cut_off(_)
-  villager.link = :connected(connection)
-  villager.outbox = Outbox.new()
+  was_cut_off = @villagers[@position_of(name)].link is :cut_off(_)
+  @set_link(name, :connected(connection))
+  _ = @take_outbox(name)
   @tell(name, "Welcome back, {name}.")
 
   // A seat is only held during a game, and never into the next, so this was their game's report.
   if was_cut_off and @play is none { @tell(name, @last_report) }
   @look(name)
+}
+
+fn Village.keeps_place_for(self, name: Name, key: Str, now: MonotonicTime) -> Bool {
+  @villagers.any(one => one.name == name and one.key.matches(key) and not one.link.has_lapsed(now))
 }
 
 pub fn Village.is_connected(self, name: Name, connection: ConnectionId) -> Bool {
@@ -179,7 +186,13 @@ pub fn Village.is_playing(self, name: Name) -> Bool {
 pub fn Village.hold_seat(edit self, name: Name, now: MonotonicTime) {
   require @is_playing(name)
 
-  @villagers[@position_of(name)].link = :cut_off(now + hold_time)
+  @set_link(name, :cut_off(now + hold_time))
+}
+
+fn Village.set_link(edit self, name: Name, link: Link) {
+  claim one_is_relinked(old @villagers, @villagers, name, link)
+
+  @villagers[@position_of(name)].link = link
 }
 
 pub fn Village.held_seat_count(self) -> Int {
@@ -267,6 +280,7 @@ pub fn Village.has_output(self, name: Name) -> Bool {
 }
 
 pub fn Village.take_outbox(edit self, name: Name) -> Outbox {
+  claim one_is_emptied(old @villagers, @villagers, name)
   claim @is_undisturbed_by(old self, name)
 
   replace(edit @villagers[@position_of(name)].outbox, Outbox.new())
@@ -300,8 +314,13 @@ fn fresh_seed() -> Int { Random.below(Int.max_value()) }
 
 fn Village.begin_game(edit self, take fresh: Game, now: MonotonicTime) {
   proved require @has_players_of(fresh)
+  claim if @play is some(play) {
+    identical(play.game, fresh) and play.turn_ends == now + 2m
+  } else {
+    fresh.is_over()
+  }
 
-  @tell_everyone("A waterspout is coming! Order of play: {fresh.players().join(", ")}.")
+  @tell_everyone(announcement(fresh))
   @show_new_game(fresh)
   @begin_turn(fresh, now)
 }
@@ -385,6 +404,10 @@ fn Village.roll(self) -> List<Name> { @villagers.map(villager => villager.name) 
 fn Village.position_of(self, name: Name) -> Size {
   @villagers.find_where(villager => villager.name == name)
     else panic("a connected villager is in the village")
+}
+
+fn announcement(fresh: Game) -> Text {
+  "A waterspout is coming! Order of play: {fresh.players().join(", ")}."
 }
 
 // The map as this villager may see it, with their clue if they have one.

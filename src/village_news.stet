@@ -6,7 +6,7 @@ part of village
 spec fn have_heard_the_same(ones: [Villager], others: [Villager], viewer: Name) -> Bool {
   opaque
   ones.size == others.size and every i, one in ones {
-    one.name == others[i].name and (one.name != viewer or one.outbox == others[i].outbox)
+    one.is_same_but_for_news(others[i]) and (one.name != viewer or one.outbox == others[i].outbox)
   }
 }
 
@@ -22,14 +22,14 @@ fn added(take outbox: Outbox, message: Str) -> Outbox {
 spec fn all_hear(before: [Villager], after: [Villager], message: Str) -> Bool {
   opaque
   after.size == before.size and every i, was in before {
-    after[i].name == was.name and after[i].outbox == added(was.outbox, message)
+    after[i].is_same_but_for_news(was) and after[i].outbox == added(was.outbox, message)
   }
 }
 
 spec fn one_hears(before: [Villager], after: [Villager], name: Name, message: Str) -> Bool {
   opaque
   after.size == before.size and every i, was in before {
-    after[i].name == was.name
+    after[i].is_same_but_for_news(was)
       and after[i].outbox == if was.name == name { added(was.outbox, message) } else { was.outbox }
   }
 }
@@ -37,7 +37,7 @@ spec fn one_hears(before: [Villager], after: [Villager], name: Name, message: St
 spec fn all_hear_of_turn(before: [Villager], after: [Villager], playing: Game) -> Bool {
   opaque
   after.size == before.size and every i, was in before {
-    after[i].name == was.name
+    after[i].is_same_but_for_news(was)
       and turn_news(playing, was.name) returns _
       and after[i].outbox == added(was.outbox, turn_news(playing, was.name))
   }
@@ -47,7 +47,7 @@ spec fn all_hear_of_turn(before: [Villager], after: [Villager], playing: Game) -
 spec fn others_see(before: [Villager], after: [Villager], fresh: Game) -> Bool {
   opaque
   after.size == before.size and every i, was in before {
-    after[i].name == was.name
+    after[i].is_same_but_for_news(was)
       and if fresh.player_to_move() == was.name {
         after[i].outbox == was.outbox
       } else {
@@ -60,6 +60,20 @@ spec fn others_see(before: [Villager], after: [Villager], fresh: Game) -> Bool {
 spec fn others_hear_goodbye(before: [Villager], after: [Villager], name: Name) -> Bool {
   opaque
   all_hear(before.filter(one => one.name != name), after, "{name} leaves.")
+}
+
+spec fn one_is_relinked(before: [Villager], after: [Villager], name: Name, link: Link) -> Bool {
+  opaque
+  after.size == before.size and every i, was in before {
+    after[i] == if was.name == name { Villager { ..was, link } } else { was }
+  }
+}
+
+spec fn one_is_emptied(before: [Villager], after: [Villager], name: Name) -> Bool {
+  opaque
+  after.size == before.size and every i, was in before {
+    after[i] == if was.name == name { Villager { ..was, outbox: Outbox.new() } } else { was }
+  }
 }
 
 // All that a game gives the viewer to read is the same in both.
@@ -109,6 +123,43 @@ proof fn replies_agree(
       and one_hears(a, next_a, name, message)
       and one_hears(b, next_b, name, twin)
       and (name != viewer or message == twin) {
+    have_heard_the_same(next_a, next_b, viewer)
+  }
+}
+
+proof fn links_agree(
+  a: [Villager],
+  b: [Villager],
+  next_a: [Villager],
+  next_b: [Villager],
+  viewer: Name,
+  name: Name,
+  link: Link,
+) {
+  about have_heard_the_same(a, b, viewer),
+    one_is_relinked(a, next_a, name, link),
+    one_is_relinked(b, next_b, name, link)
+  claim if have_heard_the_same(a, b, viewer)
+      and one_is_relinked(a, next_a, name, link)
+      and one_is_relinked(b, next_b, name, link) {
+    have_heard_the_same(next_a, next_b, viewer)
+  }
+}
+
+proof fn emptyings_agree(
+  a: [Villager],
+  b: [Villager],
+  next_a: [Villager],
+  next_b: [Villager],
+  viewer: Name,
+  name: Name,
+) {
+  about have_heard_the_same(a, b, viewer),
+    one_is_emptied(a, next_a, name),
+    one_is_emptied(b, next_b, name)
+  claim if have_heard_the_same(a, b, viewer)
+      and one_is_emptied(a, next_a, name)
+      and one_is_emptied(b, next_b, name) {
     have_heard_the_same(next_a, next_b, viewer)
   }
 }
@@ -184,4 +235,10 @@ proof fn filters_agree(ones: [Villager], others: [Villager], viewer: Name, name:
     others.filter(one => one.name != name),
     viewer,
   )
+}
+
+proof fn lapses_agree(ones: [Villager], others: [Villager], viewer: Name, now: MonotonicTime) {
+  require have_heard_the_same(ones, others, viewer)
+  claim ones.filter(one => one.link.has_lapsed(now)).map(one => one.name)
+    == others.filter(one => one.link.has_lapsed(now)).map(one => one.name)
 }

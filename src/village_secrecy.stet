@@ -33,8 +33,12 @@ pub fn beginning_keeps_secrets(
   claim result
 
   proof views_agree(fresh, twin, viewer)
+  prove fresh.is_over() == twin.is_over()
+  prove announcement(fresh) == announcement(twin)
   one.begin_game(fresh, now)
   other.begin_game(twin, now)
+
+  prove if not fresh.is_over() { have_heard_the_same(one.villagers, other.villagers, viewer) }
   proof_only(burst_together_or_look_alike(one, other, viewer))
 }
 
@@ -50,8 +54,14 @@ pub fn joining_keeps_secrets(
   proved require one.looks_like(other, viewer)
   claim result
 
+  proof if one.play is some(a) and other.play is some(b) { views_agree(a.game, b.game, viewer) }
+  prove one.has(name) == other.has(name) and one.villagers.size == other.villagers.size
+  prove one.is_onlooker(name) == other.is_onlooker(name)
   is_same_answer = refusal_to_join(edit one, name, password, key, connection)
     == refusal_to_join(edit other, name, password, key, connection)
+
+  prove is_same_answer
+  prove have_heard_the_same(one.villagers, other.villagers, viewer)
   proof_only(is_same_answer and one.looks_like(other, viewer))
 }
 
@@ -64,6 +74,59 @@ fn refusal_to_join(
 ) -> JoinRefusal? {
   place.join(name, password, key, connection) catch refusal { return refusal }
   none
+}
+
+pub fn dropping_keeps_secrets(
+  edit one: Village,
+  edit other: Village,
+  viewer: Name,
+  name: Name,
+  now: MonotonicTime,
+) -> ProofOnly<Bool> fails nothing {
+  proved require one.looks_like(other, viewer)
+  claim result
+
+  if one.is_playing(name) { one.hold_seat(name, now) }
+  if other.is_playing(name) { other.hold_seat(name, now) }
+  proof_only(one.looks_like(other, viewer))
+}
+
+pub fn rejoining_keeps_secrets(
+  edit one: Village,
+  edit other: Village,
+  viewer: Name,
+  name: Name,
+  key: Str,
+  connection: ConnectionId,
+  now: MonotonicTime,
+) -> ProofOnly<Bool> fails nothing {
+  proved require one.looks_like(other, viewer) and one.play is not none
+  claim result
+
+  proof if one.play is some(a) and other.play is some(b) { views_agree(a.game, b.game, viewer) }
+  prove one.keeps_place_for(name, key, now) == other.keeps_place_for(name, key, now)
+  is_same_answer = is_let_back(edit one, name, key, connection, now)
+    == is_let_back(edit other, name, key, connection, now)
+  proof_only(is_same_answer and one.looks_like(other, viewer))
+}
+
+fn is_let_back(
+  edit place: Village,
+  name: Name,
+  key: Str,
+  connection: ConnectionId,
+  now: MonotonicTime,
+) -> Bool {
+  place.rejoin(name, key, connection, now) catch _ { return false }
+  true
+}
+
+// The same people are made to leave both.
+pub proof fn lapsing_keeps_secrets(one: Village, other: Village, viewer: Name, now: MonotonicTime) {
+  require one.looks_like(other, viewer)
+  claim one.lapsed(now) == other.lapsed(now)
+
+  lapses_agree(one.villagers, other.villagers, viewer, now)
 }
 
 pub fn leaving_keeps_secrets(
