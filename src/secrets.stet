@@ -10,9 +10,11 @@ pub type Secret { word: Name }
 
 pub fn Secret.new(take word: Name) -> Secret { Secret { word } }
 
+pub spec fn Secret.spelling(self) -> Str { @word }
+
 // This takes as long for a near miss as for a wild one.
 pub fn Secret.matches(self, guess: Str) -> Bool {
-  claim result == (@word == guess)
+  claim result == (guess == @spelling())
 
   sha256.constant_time_eq(@word, guess)
 }

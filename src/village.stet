@@ -48,6 +48,13 @@ pub type Village {
     }
   }
 
+  // Nothing else changes anyone's key, or which connection has their place.
+  claim every method except [join, rejoin, hold_seat, set_link] {
+    every villager in @villagers {
+      any was in old @villagers { villager.is_same_but_for_news(was) }
+    }
+  }
+
   // There are never too many for a game, and no two share a name, and so a clue.
   claim @villagers.size <= 4
   claim every j, later in @villagers {
@@ -127,6 +134,20 @@ pub fn Village.join(edit self, name: Name, password: Name?, key: Name, connectio
   claim identical(@play, old @play)
   claim @is_undisturbed_by(old self, name)
 
+  // The key is the newcomer's alone, and the others are told at most their name.
+  claim if succeeds {
+    @villagers.size == (old @villagers).size + 1
+      and @villagers.last() is some(newcomer)
+      and newcomer.name == name
+      and newcomer.key == Secret.new(key)
+      and newcomer.link == :connected(connection)
+      and every i, was in old @villagers {
+        @villagers[i].is_same_but_for_news(was)
+          and (@villagers[i].outbox == was.outbox
+            or @villagers[i].outbox == added(was.outbox, "{name} arrives."))
+      }
+  }
+
   @check_password(password)
   if @villagers.any(villager => villager.name == name) { fail JoinRefusal.name_taken }
   if @villagers.size >= max_villagers { fail JoinRefusal.village_full }
@@ -158,6 +179,25 @@ pub fn Village.rejoin(
   connection: ConnectionId,
   now: MonotonicTime,
 ) {
+  claim succeeds == any was in old @villagers {
+    was.name == name
+      and key == was.key.spelling()
+      and if was.link is :cut_off(held_until) { now < held_until }
+  }
+
+  claim if fails { identical(self, old self) }
+
+  // Nobody else hears of it, or loses their place.
+  claim if succeeds {
+    @villagers.size == (old @villagers).size and every i, was in old @villagers {
+      if was.name == name {
+        @villagers[i].is_same_but_for_news(Villager { ..was, link: :connected(connection) })
+      } else {
+        @villagers[i] == was
+      }
+    }
+  }
+
   if not @keeps_place_for(name, key, now) { fail NoPlaceKept {} }
 
   was_cut_off = @villagers[@position_of(name)].link is :cut_off(_)
@@ -185,6 +225,7 @@ pub fn Village.is_playing(self, name: Name) -> Bool {
 // The game goes on just as if the player were still connected.
 pub fn Village.hold_seat(edit self, name: Name, now: MonotonicTime) {
   require @is_playing(name)
+  claim one_is_relinked(old @villagers, @villagers, name, :cut_off(now + 60s))
 
   @set_link(name, :cut_off(now + hold_time))
 }
@@ -201,6 +242,12 @@ pub fn Village.held_seat_count(self) -> Int {
 
 // Those who have been cut off for too long, and have yet to be made to leave.
 pub fn Village.lapsed(self, now: MonotonicTime) -> List<Name> {
+  claim every name: Name {
+    result.has(name) == any villager in @villagers {
+      villager.name == name and villager.link is :cut_off(held_until) and held_until <= now
+    }
+  }
+
   @villagers.filter(villager => villager.link.has_lapsed(now)).map(villager => villager.name)
 }
 
@@ -297,6 +344,11 @@ fn Village.start(edit self, name: Name, now: MonotonicTime) {
   // The spout comes from a fresh seed, which is one of too many to try.
   claim before Game.new(_, _, seed) {
     last Random.below(choices) returned drawn and drawn == seed and choices >= 1 << 62
+  }
+
+  // No seat is held into a new game.
+  claim if old @play is none {
+    every villager in @villagers { villager.link is :connected(_) }
   }
 
   if @play is not none { return @tell(name, "A game is already under way.") }

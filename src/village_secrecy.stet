@@ -107,6 +107,9 @@ pub fn rejoining_keeps_secrets(
   prove one.keeps_place_for(name, key, now) == other.keeps_place_for(name, key, now)
   is_same_answer = is_let_back(edit one, name, key, connection, now)
     == is_let_back(edit other, name, key, connection, now)
+
+  prove is_same_answer
+  prove have_heard_the_same(one.villagers, other.villagers, viewer)
   proof_only(is_same_answer and one.looks_like(other, viewer))
 }
 
