@@ -20,7 +20,23 @@ same village play together, and you can try it alone:
     pass
 
 `rules` explains the game, `help` lists the commands, `look` shows the map and your clue, and `quit`
-leaves. Nothing is saved, and there are no passwords.
+leaves. Nothing is saved.
+
+## Passwords, and coming back
+
+`join cove ann kelp7` founds a village with a password, which everyone else then has to give. It
+lasts until the village is empty.
+
+Each welcome ends with a line to keep, such as `rejoin cove ann 4k0x9qmw27ab`. If your connection
+ends during your game, your seat is held for 60 seconds, or until a new game starts, and typing that
+line on a new connection gets it back. Your turns go on meanwhile. It also works while your old
+connection still seems alive, and closes that one.
+
+The limits:
+- Passwords and keys travel unencrypted, so anyone who can watch the network can use them.
+- An open village is open to anyone, who can fill its places or take several clues.
+- Guesses at a password aren't slowed down, so choose a long one. It can have 16 letters or digits.
+- The server holds at most 1,000 seats, whoever they're for. Beyond that, a drop is a leaving at once.
 
 ## The game
 
@@ -68,16 +84,34 @@ change that it's in.
   over after three rounds, and the fish don't fall before then.
 - No move takes down a net, and passing and leaving keep the nets just as they were.
 - The player to move is always in the village. Their turn ends when they move or leave, or when the
-  village is checked after their two minutes. Nothing else ends it or extends it. That the server
-  makes that check on time, and notices a dropped connection, is only tested.
+  village is checked after their two minutes. Nothing else ends it or extends it, and dropping and
+  coming back leave the game just as it was. That the server makes that check on time, and notices a
+  dropped connection, is only tested.
 - The news that a village holds for a slow reader never passes 32 KB, plus a goodbye. That doesn't
   count what their connection is already sending.
+
+**Watchers, passwords and keys**
+- During a game, someone who isn't playing can join, leave, rejoin or type any command, and it
+  changes neither the game nor what anyone else in the village is told. They do share the server, and
+  its 1,000 held seats.
+- A village lets a newcomer in if they give just the password that it was founded with, or none if it
+  has none, and the name is free and there's room, and only then. Without that, the refusal is about
+  the password alone. Nobody inside hears of any refusal.
+- A `rejoin` gets a villager's place if it has the key that they joined with, and they haven't been
+  cut off for 60 seconds, and only then. Nothing else gives their place to another connection. A
+  refused one changes nothing in the village.
+- Nobody else is told of a seat being held or of a return, and when someone joins, the others are
+  told at most their name. After that, the key is kept like the password, in a type that can't be
+  printed.
+- The seats that a village finds to have lapsed are just those held for 60 seconds, and none is held
+  into a new game. That the server then makes those players leave is only tested.
 
 **Clues and secrets**
 - The spout bursts over one of the squares that each clue lists, and its fish fall within two
   squares of there.
 - Until the burst, nothing that a village tells a player or a watcher depends on the spout or on
-  anyone else's clue, given their own clue and what everyone does and when. That includes refusals.
+  anyone else's clue, given their own clue and what everyone does and when. That includes refusals,
+  and what they're shown on coming back.
   The proof (src/village_secrecy.stet) begins once a game has been dealt, and ends where a
   villager's news is handed to their connection. It says nothing of how long a reply takes.
 - Each game is dealt a seed that's freshly drawn from the system's random numbers. That the spout
@@ -92,5 +126,9 @@ change that it's in.
 - The numbers for each mesh and each fish, and how many fish there are.
 - The wording of the maps, the clues and the report, and that a village sends the report of the
   game that was played. The report is compared word for word with a plain model.
+- That keys are random, that the welcome gives the right one, and what a returning player is shown,
+  including the report that they missed.
+- Which endings of a connection hold a seat, the limit of 1,000, and that a connection which has been
+  taken over is closed and no longer counts.
 - Reading commands, and the server itself: that news reaches only its own connection, its limits
   and timeouts, a full server, a shutdown, players acting at once, and 100 games side by side.
