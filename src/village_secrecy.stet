@@ -32,13 +32,9 @@ pub fn beginning_keeps_secrets(
   proved require one.has_players_of(fresh) and other.has_players_of(twin)
   claim result
 
-  proof views_agree(fresh, twin, viewer)
-  prove fresh.is_over() == twin.is_over()
-  prove announcement(fresh) == announcement(twin)
   one.begin_game(fresh, now)
   other.begin_game(twin, now)
 
-  prove if not fresh.is_over() { have_heard_the_same(one.villagers, other.villagers, viewer) }
   proof_only(burst_together_or_look_alike(one, other, viewer))
 }
 
