@@ -239,6 +239,9 @@ fn stringing_keeps_secrets(
 
   one.act(name, :string(plan), now)
   other.act(name, :string(plan), now)
+
+  // This step keeps the search short.
+  prove if one.play is not none { have_heard_the_same(one.villagers, other.villagers, viewer) }
   proof_only(burst_together_or_look_alike(one, other, viewer))
 }
 
@@ -258,6 +261,9 @@ pub fn waiting_keeps_secrets(
 
   one.pass_if_overdue(now)
   other.pass_if_overdue(now)
+
+  // This step keeps the search short.
+  prove if one.play is not none { have_heard_the_same(one.villagers, other.villagers, viewer) }
   proof_only(burst_together_or_look_alike(one, other, viewer))
 }
 
