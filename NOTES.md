@@ -1,11 +1,7 @@
 # Notes
 
 ## Open questions about the spec
-- Is a player "cut off" before the server has noticed? They're taken not to be. So if the fish fall
-  while a dead connection still seems alive, the report goes there, and `rejoin` doesn't repeat it.
-- Should one client be able to use up the 1,000 held seats? Today it can, by starting games and
-  dropping them. Anyone else's drop is then a leaving at once, which is an exception to rule 8.
-- Should guesses at a password be slowed down? They aren't, so a short one is soon found.
+None.
 
 ## Rules that must always hold
 1. Every fish ends in exactly one net or on the ground.
@@ -15,16 +11,23 @@
 5. My clue is true, and nobody is shown it, or the waterspout, before the fish fall.
 6. Nobody strings a net out of turn, above its poles, or through another net.
 7. A villager who leaves, dawdles or stops reading can't hold up the game.
-8. During a game, nothing that a watcher or an outsider does reaches a player.
+8. During a game, nothing that a watcher or an outsider does reaches a player. The exception is that
+   everyone shares the 1,000 held seats, so one client can use them up.
 9. Only my key gets my seat and my clue, nobody else is shown it, and only the password gets a
    newcomer into a closed village.
 10. Dropping and coming back never gives anyone more time or another turn.
+11. A computer knows only what a person in its seat would be shown. Its moves never depend on the
+    spout or on anyone else's clue.
+12. A computer obeys every rule about nets and turns, and never holds up a game.
+13. Nobody can take a computer's seat or see its clue, and computers alone never keep a village alive.
 
 ## Other rules
 - A name, of a player or a village, is 1 to 16 ASCII letters or digits, and so is a password. Case
   is ignored everywhere.
 - A village is closed if its founder gave a password, and otherwise open. It stays so until it
-  vanishes, when its last villager leaves. A password is never shown.
+  vanishes. A password is never shown, and guesses at one aren't slowed down.
+- A village vanishes, with its computers and any game, when its last person leaves. Watchers and
+  players with held seats count as people.
 - A closed village refuses a wrong or missing password, and an open one refuses any password. That
   comes before the refusals for a taken name or a full village, and nobody inside hears of it.
 - Any villager may start a game, which seats everyone present in a random order that repeats each round.
@@ -51,12 +54,25 @@
   name, place, seat and clue for 60 seconds, and their turns come as usual. Then they leave, or sooner
   if a new game starts. Each drop has its own 60 seconds.
 - Anyone else whose connection ends leaves at once, and so does a player if 1,000 seats are held already.
-- `rejoin` needs the key and no password. It shows the report if the fish fell while they were cut
-  off, and then what `look` shows. Other news that they missed isn't repeated.
+- `rejoin` needs the key and no password. Between games it shows the village's last report, if it has
+  one, and then it shows what `look` does. Other news that they missed isn't repeated.
 - `rejoin` also takes over from a connection that still seems alive, in a game or not. That one is
   told so and closed, and nothing that it sends afterwards counts, nor does its closing.
 - Nobody else is told of a drop or a return. A wrong village, name or key gets one and the same
   refusal, however it's written, and changes nothing.
+- Between games, any villager may invite a computer, or dismiss any computer. It takes a name and one
+  of the four places, stays from game to game, and has no key. Its arrival and "In the village:" give
+  its level, and all other news has its plain name.
+- `invite` and `dismiss` are refused for, in order: a wrong form, a bad name, not having joined, a game
+  under way, and then a taken name or a full village, or no such computer. Only the sender hears.
+- Between games, a `join` that would fail only because the village is full takes the place of its
+  most recently invited computer. The others hear the leaving, and then the arrival.
+- A computer is seated like a person, and can win. It moves within two seconds, even with 100 villages
+  of three hard ones playing at once, and people's commands are still answered within a second.
+- An easy computer picks evenly among the legal nets that cover one of its clue's squares, and passes
+  only if there's none.
+- A hard computer averages at least 65 kg against a person who only passes. With an easy one seated
+  too, it catches more than that one in at least 75% of games.
 - Turns and held seats are checked once a second, so the news of either running out can be that
   late. A key stops working at 60 seconds exactly.
 - A connection is closed after a line over 256 bytes, when it falls 32 KB of news behind, when it
