@@ -415,7 +415,7 @@ fn finish_without(first: Player, second: Player) -> Text {
   send(second.name, "pass\n")
 }
 
-test "a player who was cut off when the fish fell gets the report, once" with scenarios {
+test "a player who was cut off when the fish fell gets the report" with scenarios {
   with_server(() => {
     (first, second) = seat_players()
     report = finish_without(first, second).trim_prefix("{second.name} passes.\n")
@@ -424,12 +424,32 @@ test "a player who was cut off when the fish fell gets the report, once" with sc
     (welcome_back, roll) =
       ("{greeting}Welcome back, {first.name}.\n", "In the village: ann, bob.\n")
     expect send("new", first.rejoin_line) == welcome_back + report + roll + clear_sky
-    expect send("newer", first.rejoin_line) == welcome_back + roll + clear_sky
+    expect send("newer", first.rejoin_line) == welcome_back + report + roll + clear_sky
     expect receive(second.name) == ""
 
     // Their game is over, so this drop is a leaving.
     close("newer")
     expect receive(second.name) == "{first.name} leaves.\n"
+  })
+}
+
+test "between games, rejoin shows the last report, even if no drop was noticed" with scenarios {
+  with_server(() => {
+    line = enter("ann").rejoin_line
+    (welcome_back, roll) = ("{greeting}Welcome back, ann.\n", "In the village: ann.\n{clear_sky}")
+    expect send("early", line) == welcome_back + roll
+
+    var connection = "early"
+    for round in 1..=2 {
+      _ = send(connection, "start\npass\npass\n")
+      seen = send(connection, "look\n")
+      expect send("during{round}", line) == welcome_back + seen
+
+      report = send("during{round}", "pass\n").trim_prefix("ann passes.\n")
+      expect report.starts_with("The waterspout bursts over ")
+      connection = "after{round}"
+      expect send(connection, line) == welcome_back + report + roll
+    }
   })
 }
 

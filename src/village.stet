@@ -36,7 +36,7 @@ pub type Village {
   password: Secret?,
   villagers: List<Villager> = [],
   play: Play? = none,
-  last_report: Text = "",  // for players who were cut off when the fish fell
+  last_report: Text? = none,
 }
   // A village stays as open or as closed as it was founded.
   claim every method { @password == old @password }
@@ -200,13 +200,12 @@ pub fn Village.rejoin(
 
   if not @keeps_place_for(name, key, now) { fail NoPlaceKept {} }
 
-  was_cut_off = @villagers[@position_of(name)].link is :cut_off(_)
   @set_link(name, :connected(connection))
   _ = @take_outbox(name)
   @tell(name, "Welcome back, {name}.")
 
-  // A seat is only held during a game, and never into the next, so this was their game's report.
-  if was_cut_off and @play is none { @tell(name, @last_report) }
+  // The report may have gone to a connection that had died unnoticed.
+  if @play is none and @last_report is some(missed) { @tell(name, missed) }
   @look(name)
 }
 
@@ -417,13 +416,14 @@ fn Village.begin_turn(edit self, take playing: Game, now: MonotonicTime) {
   claim if not playing.is_over() { all_hear_of_turn(old @villagers, @villagers, playing) }
 
   if playing.burst() is some((burst, after)) {
-    @last_report = """
+    ending = """
       The waterspout bursts over {burst.eye.name()}, and it rains fish!
       {chart.after_the_storm(burst.shower, playing.rigging)}
       {report.story(after, playing.players())}
       Type start to play again.
       """
-    @tell_everyone(@last_report)
+    @tell_everyone(ending)
+    @last_report = ending
     @play = none
     return
   }
