@@ -16,6 +16,19 @@ pub fn all_squares() -> List<Square> {
   List.filled_by(side * side, i => Square { column: i % side, row: i / side })
 }
 
+pub fn all_areas() -> List<Area> {
+  var areas = List<Area>()
+  for top in 0..side {
+    for bottom in top..side {
+      for left in 0..side {
+        for right in left..side { areas.push(Area { left, right, top, bottom }) }
+      }
+    }
+  }
+
+  areas
+}
+
 pub fn column_name(column: Coordinate) -> Text { "{Char(u8(Int('A') + column))}" }
 
 pub fn row_name(row: Coordinate) -> Text { "{row + 1}" }

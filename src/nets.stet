@@ -40,6 +40,10 @@ pub data Tangled { other: Net }
 
 pub fn Rigging.new() -> Rigging { Rigging {} }
 
+pub fn Rigging.has_room(self, area: Area, height: Height) -> Bool {
+  not @nets.any(other => other.height == height and other.area.overlaps(area))
+}
+
 pub fn Rigging.string(edit self, net: Net) {
   claim fails == (old @nets).any(other => other.tangles_with(net))
   claim if fails { @nets == old @nets } else { is_permutation(@nets, old @nets + [net]) }

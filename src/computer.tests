@@ -1,0 +1,83 @@
+import ./game { Game }
+import ./samples { square }
+
+fn deal(players: [Name], seed: Int) -> Game {
+  var rng = random.new(seed)
+  Game.new(players, roofs.raise(edit rng), rng.next())
+}
+
+fn knowledge_of(playing: Game, name: Name) -> Knowledge {
+  clue = playing.clue_for(name) else panic("not a player")
+  Knowledge { name, roofs: playing.roofs, rigging: playing.rigging, clue }
+}
+
+// A player with no level only passes. The test fails if a net is refused.
+fn take_turn(edit playing: Game, level: Level?, seed: Int) {
+  name = playing.player_to_move() else panic("the game is over")
+  if level is some(skill) and choose(skill, knowledge_of(playing, name), seed) is some(plan) {
+    _ = playing.string(name, plan)
+  } else {
+    playing.pass(name)
+  }
+}
+
+// Asks the game itself for every net that anyone could type.
+fn accepted_placements(playing: Game, name: Name) -> Set<Placement> {
+  var accepted = Set<Placement>(), trial = copy playing
+  squares = grid.all_squares()
+  for i, from in squares {
+    for to in squares[i..] {
+      for mesh in Mesh.all {
+        for height in 1..=nets.max_height {
+          net = trial.string(name, Plan { from, to, mesh, height }) catch _ { continue }
+          accepted.add(Placement { area: net.area, mesh: net.mesh, height: net.height })
+          trial = playing
+        }
+      }
+    }
+  }
+
+  accepted
+}
+
+test "a computer considers just the nets that the game would accept, each once" {
+  turns = each(0, 4, 8)
+  var playing = deal(["ann", "bob", "cy", "di"], turns)
+  for seed in 0..turns { take_turn(edit playing, :easy, seed) }
+  legal = legal_placements(playing.roofs, playing.rigging)
+  expect Set.of(legal) == accepted_placements(playing, "ann") and Set.of(legal).size == legal.size
+}
+
+test "an easy computer's nets are legal, and each covers a square of its clue" (seed: u32) {
+  var playing = deal(["ann", "bob", "cy", "di"], seed)
+  for turn in 0..12 { take_turn(edit playing, :easy, seed + turn) }
+  expect playing.rigging.nets.size == 12
+  for net in playing.rigging.nets {
+    expect knowledge_of(playing, net.owner).clue.suspects().any(one => net.area.covers(one))
+  }
+}
+
+test "an easy computer's choices vary" {
+  known = knowledge_of(deal(["gull"], 1), "gull")
+  plans = List.filled_by(100, seed => choose(:easy, known, seed) else panic("passed"))
+  expect Set.of(plans).size > 90
+  expect Set.of(plans.map(plan => plan.mesh)).size == 2
+  expect Set.of(plans.map(plan => plan.height)).size >= 3
+}
+
+// Every pole is 1 high, so no net can hang over another. The clue lists C3 to D8.
+fn crowded(taken: [Str]) -> Knowledge {
+  Knowledge {
+    name: "gull",
+    roofs: Roofs { poles: List.filled(100, 1) },
+    rigging: samples.rigging(taken.map(corners => samples.net(1, "ann", corners, :wide, 1))),
+    clue: Clue { bearing: :north_south, first_line: 2 },
+  }
+}
+
+test "an easy computer finds the last net over its clue, and passes if there's none" (seed: Int) {
+  expect choose(:easy, crowded(["C3-D8"]), seed) is none
+
+  plan = choose(:easy, crowded(["C3-D7", "B8-C8", "D9-E9", "F8-G8"]), seed) else panic("passed")
+  expect (plan.from, plan.to) == (square("D8"), square("E8"))
+}
