@@ -1,5 +1,6 @@
 // How a computer villager chooses its move. It's never given the game, only what a player sees.
 import random
+import ./forecast
 import ./game { Plan }
 import ./grid { Area, Square }
 import ./names { Name }
@@ -7,7 +8,7 @@ import ./nets { Height, Mesh, Rigging }
 import ./roofs { Roofs }
 import ./spout { Clue }
 
-pub type Level = easy
+pub type Level = easy | hard
 
 // What a person in the computer's seat would be shown.
 pub data Knowledge { name: Name, roofs: Roofs, rigging: Rigging, clue: Clue }
@@ -21,6 +22,7 @@ pub fn choose(level: Level, known: Knowledge, seed: Int) -> Plan? {
   legal = legal_placements(known.roofs, known.rigging)
   chosen = try match level {
     :easy => any_over_clue(legal, known.clue, edit rng)
+    :hard => most_promising(legal, known, edit rng)
   }
 
   (from, to) = higher_corners(known.roofs, chosen.area)
@@ -30,6 +32,12 @@ pub fn choose(level: Level, known: Knowledge, seed: Int) -> Plan? {
 fn any_over_clue(legal: [Placement], clue: Clue, edit rng: random.Rng) -> Placement? {
   suspects = clue.suspects()
   rng.choice(legal.filter(one => suspects.any(square => one.area.covers(square))))
+}
+
+// Of two that promise the same, the higher is harder for a rival to get above.
+fn most_promising(legal: [Placement], known: Knowledge, edit rng: random.Rng) -> Placement? {
+  outlook = forecast.make(known.name, known.clue, known.rigging, edit rng)
+  legal.max_by(one => (outlook.gain(one.area, one.mesh, one.height), one.height))
 }
 
 // Each net that could go up now is listed once.

@@ -81,3 +81,40 @@ test "an easy computer finds the last net over its clue, and passes if there's n
   plan = choose(:easy, crowded(["C3-D7", "B8-C8", "D9-E9", "F8-G8"]), seed) else panic("passed")
   expect (plan.from, plan.to) == (square("D8"), square("E8"))
 }
+
+test "a hard computer's nets are legal" (seed: u32) {
+  var playing = deal(["ann", "bob", "cy", "di"], seed)
+  for turn in 0..12 {
+    take_turn(edit playing, if turn % 4 == 3 { :hard } else { :easy }, turn)
+  }
+
+  expect playing.rigging.nets.size == 12
+}
+
+// Gull is hard, tern is easy, and ann only passes. Returns gull's catch and tern's.
+fn catches(players: [Name], seed: Int) -> (Int, Int) {
+  var rng = random.new(seed), order = copy players
+  rng.shuffle(edit order)
+  var playing = deal(order, rng.below(1 << 60))
+  while playing.player_to_move() is some(name) {
+    level: Level? = match name {
+      "gull" => :hard
+      "tern" => :easy
+      else => none
+    }
+
+    take_turn(edit playing, level, rng.below(1 << 60))
+  }
+
+  (_, after) = playing.burst() else panic("the game is over")
+  (after.score("gull"), after.score("tern"))
+}
+
+// The ticket's 1,000 games are played against the built server, in test/run.stet.
+test "a hard computer averages 65 kg, and beats an easy one three times in four" {
+  alone = List.filled_by(100, seed => catches(["ann", "gull"], seed).0)
+  expect alone.sum() >= 65 * 100
+
+  contests = List.filled_by(100, seed => catches(["ann", "gull", "tern"], seed))
+  expect contests.count(((hard, easy)) => hard > easy) >= 75
+}

@@ -22,6 +22,10 @@ pub type Spout { pub readonly eye: Eye, pub readonly shower: List<Fish> }
 pub fn brew(edit rng: random.Rng) -> Spout {
   farthest = grid.side - reach - 1
   eye: Eye = Square { column: rng.between(reach, farthest), row: rng.between(reach, farthest) }
+  brew_over(eye, edit rng)
+}
+
+pub fn brew_over(eye: Eye, edit rng: random.Rng) -> Spout {
   var shower = List<Fish>()
   for species in Species.all {
     for _ in 0..species.per_spout {
@@ -64,6 +68,19 @@ pub fn Clue.suspects(self) -> List<Square> {
   claim every square: Square { result.has(square) == @allows(square) }
 
   grid.all_squares().filter(square => @allows(square))
+}
+
+// The squares that fit, with any on the outermost line listed twice. Those can only give this clue,
+// while a square farther in gives it half of the time.
+pub fn Clue.eyes_by_odds(self) -> List<Eye> {
+  var eyes = List<Eye>()
+  for square in @suspects() {
+    line = @bearing.line_of(square)
+    is_outermost = not can_burst_on(@bearing, line - 1) or not can_burst_on(@bearing, line + 1)
+    eyes.grow_by(if is_outermost { 2 } else { 1 }, square)
+  }
+
+  eyes
 }
 
 // Each clue has a different bearing, so watching the other players tells you something new.

@@ -89,3 +89,11 @@ test "a track runs the way that its omen says" {
   var rng = random.new(1)
   expect draw_clue(square(from), bearing, edit rng).allows(square(to))
 }
+
+test "a square on a track's outermost line is twice as likely as one farther in" {
+  eyes = Clue { bearing: :falling_slant, first_line: -5 }.eyes_by_odds()
+  expect eyes.map(eye => eye.name()) == ["C7", "C8", "C8", "D8"]
+
+  inner = Clue { bearing: :west_east, first_line: 3 }
+  expect inner.eyes_by_odds().map(eye => eye.name()) == inner.suspects().map(one => one.name())
+}
