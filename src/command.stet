@@ -1,4 +1,5 @@
 // Turns a client's line into a command.
+import ./computer { Level }
 import ./game { Plan }
 import ./grid { Square }
 import ./names { Name, max_name_size }
@@ -13,7 +14,7 @@ pub type Command =
   | quit
 
 // What only someone in a village can do.
-pub type Action = start | string(Plan) | pass | look
+pub type Action = start | string(Plan) | pass | look | invite(Name, Level) | dismiss(Name)
 
 pub data BadCommand { advice: Text }
 
@@ -22,6 +23,8 @@ pub const help = """
     join VILLAGE NAME            enter a village, or found it
     join VILLAGE NAME PASSWORD   the same, for a village with a password
     rejoin VILLAGE NAME KEY      get your place back after being cut off
+    invite NAME easy|hard        give an empty place to a computer, between games
+    dismiss NAME                 send a computer away, between games
     start                        begin a game with everyone in the village
     net ROOF ROOF MESH [HEIGHT]  string a net by opposite corners: net C3 F6 wide
     pass                         give up this turn
@@ -41,6 +44,12 @@ pub fn parse(line: Str) -> Command {
     ["join", ..] => fail BadCommand { advice: "Write it like this: join cove ann" }
     ["rejoin", village, name, key] => :rejoin(village, name, key)
     ["rejoin", ..] => fail BadCommand { advice: "Write it like this: rejoin VILLAGE NAME KEY" }
+    ["invite", name, word] if Level.from_name(word) is some(level) => {
+      :act(:invite(parse_name(name), level))
+    }
+    ["invite", ..] => fail BadCommand { advice: "Write it like this: invite gull hard" }
+    ["dismiss", name] => :act(:dismiss(parse_name(name)))
+    ["dismiss", ..] => fail BadCommand { advice: "Write it like this: dismiss gull" }
     ["start"] => :act(:start)
     ["net", from, to, mesh] => :act(:string(parse_plan(from, to, mesh)))
     ["net", from, to, mesh, height] => {

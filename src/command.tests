@@ -14,9 +14,21 @@ expect parse("rejoin cove ann") fails BadCommand {
   advice: "Write it like this: rejoin VILLAGE NAME KEY",
 }
 
+expect parse("invite Gull HARD") == :act(:invite("gull", :hard))
+expect parse("invite easy easy") == :act(:invite("easy", :easy))
+expect parse("Dismiss Gull") == :act(:dismiss("gull"))
+
+test "a wrong form of invite or dismiss gets an example, even if its name is bad too" {
+  words = each("", "tern", "tern clever", "zoë clever", "tern easy now")
+  expect parse("invite {words}") fails BadCommand { advice: "Write it like this: invite gull hard" }
+  expect parse(each("dismiss", "dismiss gull tern")) fails BadCommand {
+    advice: "Write it like this: dismiss gull",
+  }
+}
+
 test "a name or a password is short, and can't hold punctuation or control characters" {
   name = each("abcdefghijklmnopq", "ann:", "a\u{1b}[2J", "zoë")
-  expect parse("join cove {name}") fails BadCommand {
+  expect parse(each("join cove {name}", "invite {name} easy", "dismiss {name}")) fails BadCommand {
     advice: "A name has 1 to 16 letters or digits.",
   }
 

@@ -62,7 +62,11 @@ test "a mistake is explained, and the connection stays open" with scenarios {
     help = send("ann", "help\n")
     expect help.contains("join VILLAGE NAME  ") and help.contains("join VILLAGE NAME PASSWORD")
     expect help.contains("rejoin VILLAGE NAME KEY")
-    expect send("ann", "start\n") == "Join a village first, like this: join cove ann\n"
+    expect help.contains("invite NAME easy|hard") and help.contains("dismiss NAME")
+    for line in ["start", "invite gull hard", "dismiss gull"] {
+      expect send("ann", "{line}\n") == "Join a village first, like this: join cove ann\n"
+    }
+
     gather(["ann"])
     expect send("ann", "dance\n\njoin bay ann\n") == "{advice}You're already in a village.\n"
   })
@@ -603,6 +607,51 @@ test "a move that races the deadline ends just the one turn" with scenarios {
     heard = receive(second)
     expect heard.count("Up goes") + heard.count("is out of time") == 1
     expect heard.ends_with("Your turn (1 of 3). Type net ROOF ROOF wide|small [HEIGHT], or pass.\n")
+  })
+}
+
+test "anyone may invite or dismiss a computer, and only they hear a refusal" with scenarios {
+  with_server(() => {
+    gather(["ann", "bob"])
+    expect send("ann", "invite Gull HARD\n") == "gull (hard computer) arrives.\n"
+    expect receive("bob") == "gull (hard computer) arrives.\n"
+    expect send("ann", "look\n") == "In the village: ann, bob, gull (hard computer).\n{clear_sky}"
+
+    for line in ["invite tern", "invite tern clever"] {
+      expect send("ann", "{line}\n") == "Write it like this: invite gull hard\n"
+    }
+
+    expect send("ann", "invite bob easy\n") == "That name is taken.\n"
+    expect send("ann", "dismiss bob\ndismiss tern\n") == "No computer has that name.\n".repeat(2)
+    expect receive("bob") == ""
+
+    expect send("ann", "invite tern easy\n") == "tern (easy computer) arrives.\n"
+    expect send("ann", "invite auk easy\n") == "The village is full.\n"
+    expect send("ann", "invite gull easy\n") == "That name is taken.\n"
+    expect send("bob", "dismiss gull\n") == "tern (easy computer) arrives.\ngull leaves.\n"
+    expect receive("ann") == "gull leaves.\n"
+    expect masked(send("gull", "join cove gull\n"))
+      == greeting + welcome("cove", "gull", "ann, bob, tern (easy computer), gull")
+  })
+}
+
+test "when three invite a computer to the last place at once, one arrives" with scenarios {
+  with_server(() => {
+    hosts: List<Str> = ["ann", "bob", "cy"]
+    gather(hosts)
+    replies =
+      simulate(only: [], () => tasks.map(hosts, name => send(name, "invite {name}2 easy\n")))
+    heard = List.filled_by(3, i => replies[i] + receive(hosts[i]))
+    expect heard.all(text => text.count("arrives.") == 1)
+    expect heard.count(text => text.contains("The village is full.")) == 2
+  })
+}
+
+test "computers don't keep a village alive" with scenarios {
+  with_server(() => {
+    _ = send("ann", "join cove ann kelp7\ninvite gull easy\n")
+    if each(true, false) { close("ann") } else { _ = send("ann", "quit\n") }
+    expect masked(send("cy", "join cove cy\n")) == greeting + welcome("cove", "cy", "cy")
   })
 }
 

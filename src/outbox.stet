@@ -11,6 +11,9 @@ pub type Outbox { pub readonly text: Text = "", pub readonly is_last: Bool = fal
 
 pub fn Outbox.new() -> Outbox { Outbox {} }
 
+// For a computer, which has no connection. What's added to it is dropped.
+pub fn Outbox.closed() -> Outbox { Outbox { is_last: true } }
+
 // For a connection whose villager has come back on another.
 pub fn Outbox.superseded() -> Outbox {
   Outbox { text: "You've rejoined elsewhere. Goodbye.\n", is_last: true }

@@ -13,7 +13,7 @@ const village_changed = tasks.Notify.new()
 
 pub shared port Shared = SharedState<State>
 
-// A village lasts only while someone is in it, so the limits on connections and on held seats also
+// A village lasts only while a person is in it, so the limits on connections and on held seats also
 // limit this.
 pub type State {
   villages: Table<Text, Village> = Table(),
@@ -41,7 +41,7 @@ fn State.change_village<E>(edit self, edit tx: Tx, village: Str, change: fn(edit
   held_before = place.held_seat_count()
   change(edit place)
   @held_seat_count += place.held_seat_count() - held_before
-  if place.is_empty() { @villages.remove(village) }
+  if not place.has_people() { @villages.remove(village) }
   tx.wake_all(changes_to(village))
 }
 

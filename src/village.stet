@@ -1,9 +1,11 @@
-// The people in one village, the game that they're playing, and what each of them is told.
+// The people and computers in one village, the game that they're playing, and what each of them is
+// told.
 part village_secrecy, village_news
 
 import random
 import ./chart
 import ./command { Action }
+import ./computer { Level }
 import ./game { Game, Plan, Refusal }
 import ./names { Name }
 import ./outbox { Outbox }
@@ -17,12 +19,14 @@ pub const turn_time = 2m
 const hold_time = 60s
 
 const no_game = "The sky is clear. Type start when everyone is here."
+const under_way = "A game is already under way."
 
 pub type ConnectionId = distinct Int
 
-type Link = connected(ConnectionId) | cut_off(held_until: MonotonicTime)
+type Link = connected(ConnectionId) | cut_off(held_until: MonotonicTime) | computer(Level)
 
-data Villager { name: Name, key: Secret, link: Link, outbox: Outbox = Outbox.new() }
+// A computer has no key.
+data Villager { name: Name, key: Secret?, link: Link, outbox: Outbox = Outbox.new() }
 
 spec fn Villager.is_same_but_for_news(self, other: Villager) -> Bool {
   @name == other.name and @key == other.key and @link == other.link
@@ -41,17 +45,18 @@ pub type Village {
   // A village stays as open or as closed as it was founded.
   claim every method { @password == old @password }
 
-  // Joining is the only way in.
+  // Joining is the only way in for a person.
   claim every method except [join] {
     every name: Name {
-      if @has(name) { (old self).has(name) }
+      if @has(name) { (old self).has(name) or @has_computer(name) }
     }
   }
 
   // Nothing else changes anyone's key, or which connection has their place.
   claim every method except [join, rejoin, hold_seat, set_link] {
     every villager in @villagers {
-      any was in old @villagers { villager.is_same_but_for_news(was) }
+      (any was in old @villagers { villager.is_same_but_for_news(was) })
+        or (villager.link is :computer(_) and not (old self).has(villager.name))
     }
   }
 
@@ -88,6 +93,10 @@ spec fn Village.has(self, name: Name) -> Bool {
   any villager in @villagers { villager.name == name }
 }
 
+spec fn Village.has_computer(self, name: Name) -> Bool {
+  any villager in @villagers { villager.name == name and villager.link is :computer(_) }
+}
+
 spec fn Village.has_players_of(self, playing: Game) -> Bool {
   every name: Name {
     if playing.is_playing(name) { @has(name) }
@@ -122,7 +131,9 @@ pub fn Village.new(take name: Name, password: Name?) -> Village {
   Village { name, password: password.map(word => Secret.new(word)) }
 }
 
-pub fn Village.is_empty(self) -> Bool { @villagers.is_empty() }
+pub fn Village.has_people(self) -> Bool {
+  @villagers.any(villager => villager.link is not :computer(_))
+}
 
 pub fn Village.join(edit self, name: Name, password: Name?, key: Name, connection: ConnectionId) {
   spec is_right_password = (old @password) == password.map(word => Secret.new(word))
@@ -149,11 +160,11 @@ pub fn Village.join(edit self, name: Name, password: Name?, key: Name, connectio
   }
 
   @check_password(password)
-  if @villagers.any(villager => villager.name == name) { fail JoinRefusal.name_taken }
+  if @is_taken(name) { fail JoinRefusal.name_taken }
   if @villagers.size >= max_villagers { fail JoinRefusal.village_full }
   if not @is_onlooker(name) { @tell_everyone("{name} arrives.") }
   @villagers.push(Villager { name, key: Secret.new(key), link: :connected(connection) })
-  @tell(name, "Welcome, {name}. In the village: {@roll().join(", ")}.")
+  @tell(name, "Welcome, {name}. {@who_is_here()}")
   @tell(
     name,
     if @play is none { no_game } else { "A game is under way. You can watch, and play the next." },
@@ -181,7 +192,8 @@ pub fn Village.rejoin(
 ) {
   claim succeeds == any was in old @villagers {
     was.name == name
-      and key == was.key.spelling()
+      and was.key is some(secret)
+      and key == secret.spelling()
       and if was.link is :cut_off(held_until) { now < held_until }
   }
 
@@ -210,7 +222,10 @@ pub fn Village.rejoin(
 }
 
 fn Village.keeps_place_for(self, name: Name, key: Str, now: MonotonicTime) -> Bool {
-  @villagers.any(one => one.name == name and one.key.matches(key) and not one.link.has_lapsed(now))
+  @villagers.any(one => {
+    secret = one.key else return false
+    one.name == name and secret.matches(key) and not one.link.has_lapsed(now)
+  })
 }
 
 pub fn Village.is_connected(self, name: Name, connection: ConnectionId) -> Bool {
@@ -270,10 +285,10 @@ pub fn Village.leave(edit self, name: Name, now: MonotonicTime) {
 
   if @is_onlooker(name) { return @villagers.retain(villager => villager.name != name) }
 
-  under_way = @play.take()
+  current = @play.take()
   @see_off(name)
 
-  var play = under_way else return
+  var play = current else return
   was_to_move = play.game.player_to_move() == name
   play.game.leave(name)
   if was_to_move { @begin_turn(play.game, now) } else { @play = play }
@@ -300,6 +315,8 @@ pub fn Village.act(edit self, name: Name, action: Action, now: MonotonicTime) {
     :string(plan) => @string(name, plan, now)
     :pass => @pass(name, now)
     :look => @look(name)
+    :invite(guest, level) => @invite(name, guest, level)
+    :dismiss(guest) => @dismiss(name, guest)
   }
 }
 
@@ -339,6 +356,22 @@ pub fn Village.tell(edit self, name: Name, message: Str) {
   @villagers[@position_of(name)].outbox.add(message)
 }
 
+fn Village.invite(edit self, host: Name, name: Name, level: Level) {
+  if @play is not none { return @tell(host, under_way) }
+  if @is_taken(name) { return @tell(host, "That name is taken.") }
+  if @villagers.size >= max_villagers { return @tell(host, "The village is full.") }
+
+  guest = Villager { name, key: none, link: :computer(level), outbox: Outbox.closed() }
+  @tell_everyone("{guest.title()} arrives.")
+  @villagers.push(guest)
+}
+
+fn Village.dismiss(edit self, host: Name, name: Name) {
+  if @play is not none { return @tell(host, under_way) }
+  if @level_of(name) is none { return @tell(host, "No computer has that name.") }
+  @see_off(name)
+}
+
 fn Village.start(edit self, name: Name, now: MonotonicTime) {
   // The spout comes from a fresh seed, which is one of too many to try.
   claim before Game.new(_, _, seed) {
@@ -347,10 +380,10 @@ fn Village.start(edit self, name: Name, now: MonotonicTime) {
 
   // No seat is held into a new game.
   claim if old @play is none {
-    every villager in @villagers { villager.link is :connected(_) }
+    every villager in @villagers { villager.link is not :cut_off(_) }
   }
 
-  if @play is not none { return @tell(name, "A game is already under way.") }
+  if @play is not none { return @tell(name, under_way) }
 
   while @villagers.first_where(villager => villager.link is :cut_off(_))?.name is some(absent) {
     @see_off(absent)
@@ -400,7 +433,7 @@ fn Village.pass(edit self, name: Name, now: MonotonicTime) {
 }
 
 fn Village.look(edit self, name: Name) {
-  playing = @play?.game else return @tell(name, "In the village: {@roll().join(", ")}.\n{no_game}")
+  playing = @play?.game else return @tell(name, "{@who_is_here()}\n{no_game}")
   @tell(name, "{view(playing, name)}\n{whose_turn(playing, name)}")
 }
 
@@ -452,6 +485,22 @@ fn Village.see_off(edit self, name: Name) {
 fn Village.is_onlooker(self, name: Name) -> Bool { @play is not none and not @is_playing(name) }
 
 fn Village.roll(self) -> List<Name> { @villagers.map(villager => villager.name) }
+
+fn Village.is_taken(self, name: Name) -> Bool { @villagers.any(villager => villager.name == name) }
+
+// Returns none unless a computer has this name.
+fn Village.level_of(self, name: Name) -> Level? {
+  villager = try @villagers.first_where(one => one.name == name)
+  if villager.link is :computer(level) { level } else { none }
+}
+
+fn Village.who_is_here(self) -> Text {
+  "In the village: {@villagers.map(villager => villager.title()).join(", ")}."
+}
+
+fn Villager.title(self) -> Text {
+  if @link is :computer(level) { "{@name} ({level.name} computer)" } else { @name }
+}
 
 fn Village.position_of(self, name: Name) -> Size {
   @villagers.find_where(villager => villager.name == name)

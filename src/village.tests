@@ -58,6 +58,14 @@ test "there's no move to make before a game starts" {
   expect place.reply("ann", each("pass", "look", "net a1 b2 wide")).ends_with("{no_game}\n")
 }
 
+test "during a game, invite and dismiss are refused before anything else is looked at" {
+  var place = village_at_play(["ann", "bob", "cy", "di"], 1)
+  _ = place.news("bob")
+  line = each("invite tern easy", "invite bob easy", "dismiss bob", "dismiss tern")
+  expect place.reply("ann", line) == "A game is already under way.\n"
+  expect place.news("bob") == "" and place.roll() == ["ann", "bob", "cy", "di"]
+}
+
 test "a latecomer only watches, even under the name of a player who left" {
   var place = village_at_play(["ann", "bob"], 1)
   place.leave("ann", Clock.monotonic())

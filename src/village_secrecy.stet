@@ -151,7 +151,7 @@ pub fn leaving_keeps_secrets(
   proof_only(burst_together_or_look_alike(one, other, viewer))
 }
 
-// Each action has a proof of its own, since one for all four is too long a search.
+// Each action has a proof of its own, since one for them all is too long a search.
 pub fn acting_keeps_secrets(
   edit one: Village,
   edit other: Village,
@@ -164,25 +164,30 @@ pub fn acting_keeps_secrets(
   claim result
 
   match action {
-    :start => starting_keeps_secrets(edit one, edit other, viewer, name, now)
     :look => looking_keeps_secrets(edit one, edit other, viewer, name, now)
     :pass => passing_keeps_secrets(edit one, edit other, viewer, name, now)
     :string(plan) => stringing_keeps_secrets(edit one, edit other, viewer, name, plan, now)
+    :start | :invite(_, _) | :dismiss(_) => {
+      refusing_keeps_secrets(edit one, edit other, viewer, name, action, now)
+    }
   }
 }
 
-fn starting_keeps_secrets(
+// These actions are only for between games.
+fn refusing_keeps_secrets(
   edit one: Village,
   edit other: Village,
   viewer: Name,
   name: Name,
+  action: Action,
   now: MonotonicTime,
 ) -> ProofOnly<Bool> fails nothing {
   proved require one.looks_like(other, viewer) and one.play is not none
+  proved require action is :start | :invite(_, _) | :dismiss(_)
   claim result
 
-  one.act(name, :start, now)
-  other.act(name, :start, now)
+  one.act(name, action, now)
+  other.act(name, action, now)
   proof_only(burst_together_or_look_alike(one, other, viewer))
 }
 
