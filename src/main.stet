@@ -24,7 +24,7 @@ fn main() {
       port => Console.line("listening on {address.line_with_port(port)}"),
       connection => talk.handle_connection(edit connection),
       talk.send_goodbye,
-      background: state.enforce_deadlines,
+      background: () => { _ = tasks.all(state.enforce_deadlines, state.move_computers) },
     )
     if not has_listened { tasks.quit(1) }
   }

@@ -647,6 +647,110 @@ test "when three invite a computer to the last place at once, one arrives" with 
   })
 }
 
+fn moves_by(name: Str, heard: Str) -> Int {
+  heard.lines().count(line => line.starts_with("Up goes") and line.contains("({name}, "))
+}
+
+// Passes each of the three turns, which must have come by the time that the server falls silent.
+fn pass_through_game(name: Str) -> Text {
+  var heard = send(name, "start\n")
+  for round in 1..=3 {
+    expect heard.ends_with(
+      "Your turn ({round} of 3). Type net ROOF ROOF wide|small [HEIGHT], or pass.\n"
+    )
+    heard.add(send(name, "pass\n"))
+  }
+
+  expect heard.ends_with("Type start to play again.\n")
+  heard
+}
+
+test "a computer takes its turns unprompted, keeps its clue to itself, and stays for the next game"
+    with scenarios {
+  with_server(() => {
+    _ = send("ann", "join cove ann\ninvite gull {each("easy", "hard")}\n")
+    var orders = Set<Text>()
+    for _ in 0..8 {
+      began = checkpoint()
+      heard = pass_through_game("ann")
+      expect checkpoint().at - began.at < 2000 and moves_by("gull", heard) == 3
+      orders.add(heard.cut('\n').0.trim_prefix("A waterspout is coming! Order of play: "))
+
+      clues = heard.lines().filter(line => line.starts_with("The spout will burst over"))
+      expect clues.size >= 3 and Set.of(clues).size == 1
+      catch_line = heard.cut_text("The catch: ").1 else panic("no catch")
+      expect catch_line.contains("ann 0 kg") and catch_line.contains("gull ")
+    }
+
+    expect orders == Set.of<Text>(["ann, gull.", "gull, ann."])
+  })
+}
+
+test "computers in several villages all move, while their people act at once" with scenarios {
+  with_server(() => {
+    hosts: List<Str> = ["ann", "bob", "cy"]
+    for name in hosts {
+      _ = send(name, "join {name} {name}\ninvite gull hard\ninvite tern easy\ninvite auk easy\n")
+    }
+
+    games = simulate(only: [], () => tasks.map(hosts, name => pass_through_game(name)))
+    for heard in games {
+      expect ["gull", "tern", "auk"].all(name => moves_by(name, heard) == 3)
+    }
+  })
+}
+
+test "a computer plays on for a watcher, and vanishes with them" with scenarios {
+  with_server(() => {
+    expect send("ann", "join reef ann\ninvite gull hard\nstart\n").contains("Your turn (1 of 3)")
+    _ = send("bob", "join reef bob\n")
+    expect send("bob", "invite tern easy\ndismiss gull\n")
+      == "A game is already under way.\n".repeat(2)
+    expect send("cy", "join reef gull\n").ends_with("has that name. Pick another.\n")
+    expect receive("ann") == ""
+
+    _ = send("ann", "quit\n")
+    heard = receive("bob")
+    expect heard.starts_with("ann leaves.\n") and not heard.contains("clue")
+    expect heard.contains("It's gull's turn (3 of 3).\nUp goes net 3 (gull, ")
+    expect heard.ends_with("Type start to play again.\n")
+
+    _ = send("bob", "quit\n")
+    expect masked(send("cy", "join reef cy\n")) == welcome("reef", "cy", "cy")
+  })
+}
+
+test "a computer moves as soon as a person's turn runs out" with scenarios {
+  with_server(() => {
+    _ = send("ann", "join cove ann\ninvite gull easy\nstart\n")
+    wait(121s)
+    heard = receive("ann")
+    expect heard.starts_with("ann is out of time.\n") and moves_by("gull", heard) == 1
+    expect heard.contains("Your turn (2 of 3)")
+  })
+}
+
+test "no key opens a computer's seat, and a held seat keeps its village alive" with scenarios {
+  with_server(() => {
+    line = rejoin_line(send("ann", "join dune ann kelp7\n"))
+    expect send("ann", "invite gull hard\nstart\n").contains("Your turn (1 of 3)")
+    close("ann")
+    dropped = checkpoint()
+    expect receive("new") == greeting
+    for key in [key_in(line), "none", "hard"] {
+      expect send("new", "rejoin dune gull {key}\n") == no_place
+    }
+
+    if each(true, false) {
+      wait_until(dropped, 59s)
+      expect send("new", line).contains("Your turn (1 of 3)")
+    } else {
+      wait_until(dropped, 62s)
+      expect masked(send("new", "join dune gull\n")) == welcome("dune", "gull", "gull")
+    }
+  })
+}
+
 test "computers don't keep a village alive" with scenarios {
   with_server(() => {
     _ = send("ann", "join cove ann kelp7\ninvite gull easy\n")

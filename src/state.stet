@@ -1,6 +1,6 @@
 // The villages, which all connections share. A change runs on a draft, so if it fails or panics,
 // the state stays as it was and the other connections carry on.
-import shared_state { SharedState, Table, Tx, Visitor }
+import shared_state { KeyQueue, SharedState, Table, Tx, Visitor }
 import tasks
 import ./command { Action }
 import ./names { Name }
@@ -10,6 +10,7 @@ import ./village { ConnectionId, NoPlaceKept, Village }
 
 const max_held_seats = 1000
 const village_changed = tasks.Notify.new()
+const computers_turn_began = tasks.Notify.new()
 
 pub shared port Shared = SharedState<State>
 
@@ -17,11 +18,15 @@ pub shared port Shared = SharedState<State>
 // limit this.
 pub type State {
   villages: Table<Text, Village> = Table(),
+  awaiting_computer: KeyQueue<Text> = KeyQueue(),  // villages, from the longest wait down
   held_seat_count: Size = 0,
   connection_count: Size = 0,
 }
 
-fn State.visit_tables(edit self, edit visitor: Visitor) { @villages.visit(edit visitor) }
+fn State.visit_tables(edit self, edit visitor: Visitor) {
+  @villages.visit(edit visitor)
+  @awaiting_computer.visit(edit visitor)
+}
 
 pub fn new() -> SharedState<State> { shared_state.new(State {}, State.visit_tables) }
 
@@ -41,7 +46,14 @@ fn State.change_village<E>(edit self, edit tx: Tx, village: Str, change: fn(edit
   held_before = place.held_seat_count()
   change(edit place)
   @held_seat_count += place.held_seat_count() - held_before
-  if not place.has_people() { @villages.remove(village) }
+  if not place.has_people() {
+    @villages.remove(village)
+    @awaiting_computer.remove(village)
+  } else if place.is_computers_turn() and not @awaiting_computer.has(village) {
+    @awaiting_computer.push_back(village)
+    tx.wake_all(computers_turn_began)
+  }
+
   tx.wake_all(changes_to(village))
 }
 
@@ -140,6 +152,29 @@ fn Member.is_current(self, state: State) -> Bool {
 
 // Wakes when there may be output for this member.
 pub fn Member.changes(self) -> tasks.Notify { changes_to(@village) }
+
+// Runs until the server stops. It makes one move at a time and then lets the connections run, so
+// however many computers are waiting, they delay a person's command very little.
+pub fn move_computers() {
+  tasks.workers(
+    max_tasks: 1,
+    () => computers_turn_began.wait_for_item(
+      () => shared_state.change(Shared, (state, _) => state.awaiting_computer.pop_front())
+    ),
+    village => {
+      move_computer_in(village)
+      _ = tasks.yield_now()
+    },
+  )
+}
+
+fn move_computer_in(village: Str) {
+  now = Clock.monotonic()
+  shared_state.change(Shared, (state, tx) => {
+    if not state.villages.has(village) { return }
+    state.change_village(edit tx, village, (edit place) => place.move_computer(now))
+  })
+}
 
 // Runs until the server stops. A player's own connection can't do this, since it may be stuck
 // writing to a client that has stopped reading.

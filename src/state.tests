@@ -15,6 +15,25 @@ test "a village vanishes with its last villager, even in the middle of a game" w
   expect village_count() == 0
 }
 
+test "a village that vanishes on a computer's turn leaves nothing behind" with Shared = new() {
+  member = join("cove", "ann", none)
+  member.act(:invite("gull", :hard))
+  member.act(:start)
+  member.act(:pass)
+  expect shared_state.read(Shared, state => state.awaiting_computer.keys()) == ["cove"]
+  _ = member.quit()
+  expect village_count() == 0
+  expect shared_state.read(Shared, state => state.awaiting_computer.is_empty())
+
+  // The move may already have been taken from the queue, and the name used again.
+  move_computer_in("cove")
+  newcomer = join("cove", "gull", none)
+  newcomer.act(:start)
+  _ = newcomer.take_outbox()
+  move_computer_in("cove")
+  expect not newcomer.has_output()
+}
+
 // The server can have read a line from the old connection just before the new one took over.
 test "nothing that a superseded connection does counts" with Shared = new() {
   var old_members: List<Member> = [join("cove", "ann", none)]

@@ -5,7 +5,7 @@ part village_secrecy, village_news
 import random
 import ./chart
 import ./command { Action }
-import ./computer { Level }
+import ./computer { Knowledge, Level }
 import ./game { Game, Plan, Refusal }
 import ./names { Name }
 import ./outbox { Outbox }
@@ -72,6 +72,7 @@ pub type Village {
   // Only a start, a move, a leaving or a deadline touches the game. The rest is just talk.
   claim every method except [
     act,
+    move_computer,
     leave,
     pass_if_overdue,
     start,
@@ -318,6 +319,25 @@ pub fn Village.act(edit self, name: Name, action: Action, now: MonotonicTime) {
     :invite(guest, level) => @invite(name, guest, level)
     :dismiss(guest) => @dismiss(name, guest)
   }
+}
+
+pub fn Village.is_computers_turn(self) -> Bool {
+  @play?.game.player_to_move() is some(name) and @level_of(name) is not none
+}
+
+// If it's a computer's turn, it moves by the same route as a person.
+pub fn Village.move_computer(edit self, now: MonotonicTime) {
+  playing = @play?.game else return
+  name = playing.player_to_move() else panic("a finished game is dropped")
+  level = @level_of(name) else return
+  @act(name, computer_action(playing, name, level, fresh_seed()), now)
+}
+
+// The computer is given just what `view` shows a player.
+fn computer_action(playing: Game, name: Name, level: Level, seed: Int) -> Action {
+  clue = playing.clue_for(name) else panic("a player has a clue")
+  known = Knowledge { name, roofs: playing.roofs, rigging: playing.rigging, clue }
+  if computer.choose(level, known, seed) is some(plan) { :string(plan) } else { :pass }
 }
 
 pub fn Village.is_turn_overdue(self, now: MonotonicTime) -> Bool {

@@ -274,6 +274,30 @@ test "until the burst, what anyone hears depends on no secret but their own clue
   }
 }
 
+test "a computer's moves depend on no secret but its own clue" (seeds: (u16, u16), level: Level) {
+  now = Clock.monotonic()
+  var one = village_of(["ann"])
+  one.act("ann", :invite("gull", level), now)
+  var other = copy one
+  original = Game.new(["gull", "ann"], terraces(), seeds.0)
+  one.begin_game(original, now)
+  other.begin_game(Game.new(["gull", "ann"], terraces(), lookalike_seed(original, "gull")), now)
+
+  for round in 1..=3 {
+    expect one.next_rigging(seeds.1 + round, now) == other.next_rigging(seeds.1 + round, now)
+  }
+}
+
+// Has the computer move with this seed, and then ann pass. Returns the nets in between.
+fn Village.next_rigging(edit self, seed: Int, now: MonotonicTime) -> nets.Rigging {
+  Random.below.answer_next(seed)
+  @move_computer(now)
+  expect not @has_output("gull")
+  rigging = @play?.game.rigging else panic("ann has the last turn")
+  @act("ann", :pass, now)
+  rigging
+}
+
 test "whoever comes and goes, the player to move is there to do it" (steps: List<(Who, Step)>) {
   var place = village_at_play(["ann", "bob"], 1)
   for (who, step) in steps {
