@@ -647,6 +647,36 @@ test "when three invite a computer to the last place at once, one arrives" with 
   })
 }
 
+test "between games, a person who can get in takes the latest computer's place" with scenarios {
+  with_server(() => {
+    _ = send("ann", "join bay ann kelp7\ninvite gull easy\ninvite tern hard\ninvite auk easy\n")
+    expect send("bob", "join bay bob\n") == greeting + needs_password
+    expect send("bob", "join bay auk kelp7\n").ends_with("has that name. Pick another.\n")
+    stayers = "ann, gull (easy computer), tern (hard computer)"
+    expect send("ann", "look\n") == "In the village: {stayers}, auk (easy computer).\n{clear_sky}"
+
+    expect masked(send("bob", "join bay bob kelp7\n")) == welcome("bay", "bob", "{stayers}, bob")
+    expect receive("ann") == "auk leaves.\nbob arrives.\n"
+
+    _ = send("ann", "start\n")
+    expect send("cy", "join bay cy kelp7\n") == "{greeting}That village is full. Pick another.\n"
+    expect receive("ann") == ""
+  })
+}
+
+test "when three ask for two computers' places at once, two get them" with scenarios {
+  with_server(() => {
+    _ = send("ann", "join cove ann\ninvite tern easy\ninvite gull easy\n")
+    _ = send("bob", "join cove bob\ndismiss tern\ninvite tern easy\n")
+    _ = receive("ann")
+    replies = simulate(only: [], () => tasks.map_index(3, i => send("p{i}", "join cove p{i}\n")))
+    expect replies.count(reply => reply.contains("Welcome")) == 2
+    expect replies.count(reply => reply.contains("That village is full.")) == 1
+    expect receive("ann").lines().filter(line => line.ends_with("leaves."))
+      == ["tern leaves.", "gull leaves."]
+  })
+}
+
 fn moves_by(name: Str, heard: Str) -> Int {
   heard.lines().count(line => line.starts_with("Up goes") and line.contains("({name}, "))
 }

@@ -32,6 +32,11 @@ spec fn Villager.is_same_but_for_news(self, other: Villager) -> Bool {
   @name == other.name and @key == other.key and @link == other.link
 }
 
+// Villagers are listed in the order that they arrived.
+spec fn latest_computer(villagers: [Villager]) -> Int? {
+  villagers.find_last_where(villager => villager.link is :computer(_))
+}
+
 // A game that's under way, and when the player to move runs out of time.
 data Play { game: Game, turn_ends: MonotonicTime }
 
@@ -138,7 +143,10 @@ pub fn Village.has_people(self) -> Bool {
 
 pub fn Village.join(edit self, name: Name, password: Name?, key: Name, connection: ConnectionId) {
   spec is_right_password = (old @password) == password.map(word => Secret.new(word))
-  claim succeeds == (is_right_password and not (old self).has(name) and (old @villagers).size < 4)
+  spec has_free_place = (old @villagers).size < 4
+  spec can_displace = old @play is none and any was in old @villagers { was.link is :computer(_) }
+  claim succeeds
+    == (is_right_password and not (old self).has(name) and (has_free_place or can_displace))
 
   // Someone without the password learns nothing of who's inside, and nobody hears of a refusal.
   claim if not is_right_password { fails :needs_password or fails :has_no_password }
@@ -148,21 +156,33 @@ pub fn Village.join(edit self, name: Name, password: Name?, key: Name, connectio
 
   // The key is the newcomer's alone, and the others are told at most their name.
   claim if succeeds {
-    @villagers.size == (old @villagers).size + 1
-      and @villagers.last() is some(newcomer)
+    @villagers.last() is some(newcomer)
       and newcomer.name == name
       and newcomer.key == Secret.new(key)
       and newcomer.link == :connected(connection)
-      and every i, was in old @villagers {
-        @villagers[i].is_same_but_for_news(was)
-          and (@villagers[i].outbox == was.outbox
-            or @villagers[i].outbox == added(was.outbox, "{name} arrives."))
-      }
+  }
+
+  claim if succeeds and has_free_place {
+    @villagers.size == (old @villagers).size + 1 and every i, was in old @villagers {
+      @villagers[i].is_same_but_for_news(was)
+        and (@villagers[i].outbox == was.outbox
+          or @villagers[i].outbox == added(was.outbox, "{name} arrives."))
+    }
+  }
+
+  // In a full village only the latest computer loses its place, and the others hear that first.
+  claim if succeeds and not has_free_place {
+    @villagers.size == 4 and latest_computer(old @villagers) is some(at) and every i in 0..3 {
+      spec was = (old @villagers)[if i < at { i } else { i + 1 }]
+      spec goodbye = "{(old @villagers)[at].name} leaves."
+      @villagers[i].is_same_but_for_news(was)
+        and @villagers[i].outbox == added(added(was.outbox, goodbye), "{name} arrives.")
+    }
   }
 
   @check_password(password)
   if @is_taken(name) { fail JoinRefusal.name_taken }
-  if @villagers.size >= max_villagers { fail JoinRefusal.village_full }
+  if @villagers.size >= max_villagers { @make_room() }
   if not @is_onlooker(name) { @tell_everyone("{name} arrives.") }
   @villagers.push(Villager { name, key: Secret.new(key), link: :connected(connection) })
   @tell(name, "Welcome, {name}. {@who_is_here()}")
@@ -171,6 +191,14 @@ pub fn Village.join(edit self, name: Name, password: Name?, key: Name, connectio
     if @play is none { no_game } else { "A game is under way. You can watch, and play the next." },
   )
   @tell(name, "If you're cut off, type: rejoin {@name} {name} {key}")
+}
+
+// Between games, the most recently invited computer gives up its place to a person.
+fn Village.make_room(edit self) {
+  if @play is not none { fail JoinRefusal.village_full }
+  latest = @villagers.last_where(villager => villager.link is :computer(_))?.name
+    else fail JoinRefusal.village_full
+  @see_off(latest)
 }
 
 fn Village.check_password(self, given: Name?) {

@@ -202,13 +202,17 @@ type Step =
   | look
   | pass
   | dawdle
+  | invite(Who, Level)
+  | dismiss(Who)
   | string(Near, Near, Near, Near, Mesh, Height?)
 
-// Someone who's away asks to join instead, whatever the step.
+// Someone who's away asks to join instead, whatever the step, and a computer only moves.
 fn Village.take_step(edit self, name: Name, step: Step, now: MonotonicTime) {
   if not @roll().has(name) {
     return @admit(name) catch _ {}
   }
+
+  if @level_of(name) is not none { return @move_computer(now) }
 
   match step {
     :come_or_go => @leave(name, now)
@@ -217,6 +221,8 @@ fn Village.take_step(edit self, name: Name, step: Step, now: MonotonicTime) {
     :start => @act(name, :start, now)
     :look => @act(name, :look, now)
     :pass => @act(name, :pass, now)
+    :invite(guest, level) => @act(name, :invite(guest.name, level), now)
+    :dismiss(guest) => @act(name, :dismiss(guest.name), now)
     :dawdle => @pass_if_overdue(now + turn_time)
     :string(left, top, right, bottom, mesh, height) => {
       (from, to) = (Square { column: left, row: top }, Square { column: right, row: bottom })
@@ -304,6 +310,30 @@ test "whoever comes and goes, the player to move is there to do it" (steps: List
     place.take_step(who.name, step, Clock.monotonic())
     playing = place.play?.game else return
     expect playing.player_to_move() is some(mover) and place.roll().has(mover)
+  }
+}
+
+test "whatever people do, a computer gets no news, can't be taken over, and ends its turn" (
+  steps: List<(Who, Step)>,
+) {
+  now = Clock.monotonic()
+  var place = village_of(["ann"])
+  for guest in [Who.bob, Who.cy] { place.act("ann", :invite(guest.name, :easy), now) }
+  for (who, step) in steps {
+    place.take_step(who.name, step, now)
+    if not place.has_people() { return }
+
+    for name in place.roll() {
+      if place.level_of(name) is none { continue }
+      expect not place.has_output(name)
+      expect place.come_back(name, now) fails NoPlaceKept {}
+    }
+
+    if place.is_computers_turn() {
+      before = place.play?.game.turns_taken
+      place.move_computer(now)
+      expect place.play?.game.turns_taken != before
+    }
   }
 }
 
