@@ -11,6 +11,7 @@ const seat_count = 4
 const shower_kilograms = 190
 const visit_count = 30_000
 const max_held_seats = 1000
+const game_count = 1000
 
 // Reads until `marker` has arrived, and returns all that was read.
 fn read_past(client: net.Conn, marker: Str) -> Text {
@@ -110,6 +111,88 @@ fn hold_too_many_seats(port: net.Port) {
   }
 }
 
+// Each guest is a name and a level.
+fn host_computers(port: net.Port, village: Str, guests: [Str]) -> net.Conn {
+  client = net.connect("127.0.0.1", port)
+  client.add("join {village} ann\n".bytes)
+  _ = read_past(client, "If you're cut off")
+  for guest in guests {
+    client.add("invite {guest}\n".bytes)
+    _ = read_past(client, "computer) arrives.")
+  }
+
+  client
+}
+
+// Starts a game, passes each turn as it comes, and returns the report. All of the computers' moves
+// between two of hers must fit in the two seconds that each is allowed.
+fn pass_through_game(client: net.Conn) -> Text {
+  var heard = ""
+  for i, awaited in [
+    "turn (1 of 3). Type",
+    "turn (2 of 3). Type",
+    "turn (3 of 3). Type",
+    "again.",
+  ] {
+    began = Clock.monotonic()
+    client.add(if i == 0 { "start\n".bytes } else { "pass\n".bytes })
+    heard = read_past(client, awaited)
+    if Clock.monotonic() - began > 2s { panic("the computers were too slow") }
+  }
+
+  heard
+}
+
+fn catch_of(name: Str, report: Str) -> Int {
+  scores = report.cut_text("The catch:").1 else panic("no catch in: {report}")
+  (scores.cut_text(" {name} ").1 else panic("no {name} in: {scores}")).cut(' ').0.to_int()
+    else panic("no number in: {scores}")
+}
+
+fn judge_hard_computer(port: net.Port) {
+  duel = host_computers(port, "duel", ["gull hard"])
+  total = List.filled_by(game_count, _ => catch_of("gull", pass_through_game(duel))).sum()
+  if total < 65 * game_count { panic("the hard computer caught only {total} kg") }
+
+  contest = host_computers(port, "contest", ["gull hard", "tern easy"])
+  var wins = 0
+  for _ in 0..game_count {
+    report = pass_through_game(contest)
+    if catch_of("gull", report) > catch_of("tern", report) { wins += 1 }
+  }
+
+  if wins < game_count * 3 / 4 {
+    panic("the hard computer beat the easy one only {wins} times")
+  }
+}
+
+fn crowd_with_computers(port: net.Port) {
+  guests: List<Str> = ["gull hard", "tern hard", "auk hard"]
+  hosts = List.filled_by(village_count, i => host_computers(port, "crowd{i}", guests))
+  bystander = host_computers(port, "quiet", [])
+  reports = tasks.cancel_when(
+    () => tasks.map(hosts, client => pass_through_game(client)),
+    () => keep_looking(bystander) catch why { panic("a look went unanswered: {why}") },
+  )
+  for report in reports {
+    if kilograms_accounted_for(report) != shower_kilograms { panic("fish were lost in: {report}") }
+    if report.count(" takes ") != 9 { panic("a net is missing from: {report}") }
+  }
+}
+
+// Runs until it's canceled.
+fn keep_looking(client: net.Conn) {
+  while tasks.sleep(5ms) is :woke {
+    asked = Clock.monotonic()
+    tasks.uncanceled(10s, () => {
+      client.add("look\n".bytes)
+      _ = read_past(client, "In the village: ann.\nThe sky is clear.")
+    })
+
+    if Clock.monotonic() - asked > 1s { panic("a look took over a second") }
+  }
+}
+
 fn main() {
   program = Env.get("PROGRAM") else panic("PROGRAM isn't set")
   port = settings.port("PORT") else panic("PORT isn't set")
@@ -125,6 +208,8 @@ fn main() {
   _ = tasks.map(villages, clients => play_village(clients))
   pester_players(port)
   hold_too_many_seats(port)
+  judge_hard_computer(port)
+  crowd_with_computers(port)
 
   // On Windows, :term is a kill.
   stopped = exec.stop(server, :term, 10s)
