@@ -77,6 +77,7 @@ test "the rules can be read before or after joining" with scenarios {
     before = send("ann", "rules\n")
     expect before.contains("You get 3 turns of 120 seconds")
     expect before.contains("up to 2 squares from there, and thickest in the middle")
+    expect before.contains("invite gull hard adds a computer") and before.contains("dismiss gull")
     gather(["ann"])
     expect greeting + send("ann", "rules\n") == before
   })

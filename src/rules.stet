@@ -20,6 +20,10 @@ pub fn text() -> Text {
     A fish stops in the highest net that can stop it. A net with more than it can
     bear tears, and dumps everything on those below. The heaviest catch wins.
     The others have different clues, so watch where they string their nets.
+    Between games, invite gull easy or invite gull hard adds a computer villager,
+    and dismiss gull sends it away. An easy one strings at random, and a hard one
+    plays to win. It has a clue of its own, and knows no more than you would.
+    If the village is full between games, a computer makes way for a person.
     """
 }
 
