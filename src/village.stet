@@ -51,14 +51,14 @@ pub type Village {
   claim every method { @password == old @password }
 
   // Joining is the only way in for a person.
-  claim every method except [join] {
+  claim every method except [join, add] {
     every name: Name {
       if @has(name) { (old self).has(name) or @has_computer(name) }
     }
   }
 
   // Nothing else changes anyone's key, or which connection has their place.
-  claim every method except [join, rejoin, hold_seat, set_link] {
+  claim every method except [join, rejoin, hold_seat, add, set_link] {
     every villager in @villagers {
       (any was in old @villagers { villager.is_same_but_for_news(was) })
         or (villager.link is :computer(_) and not (old self).has(villager.name))
@@ -184,7 +184,7 @@ pub fn Village.join(edit self, name: Name, password: Name?, key: Name, connectio
   if @is_taken(name) { fail JoinRefusal.name_taken }
   if @villagers.size >= max_villagers { @make_room() }
   if not @is_onlooker(name) { @tell_everyone("{name} arrives.") }
-  @villagers.push(Villager { name, key: Secret.new(key), link: :connected(connection) })
+  @add(Villager { name, key: Secret.new(key), link: :connected(connection) })
   @tell(name, "Welcome, {name}. {@who_is_here()}")
   @tell(
     name,
@@ -195,10 +195,13 @@ pub fn Village.join(edit self, name: Name, password: Name?, key: Name, connectio
 
 // Between games, the most recently invited computer gives up its place to a person.
 fn Village.make_room(edit self) {
+  claim if succeeds { others_see_computer_go(old @villagers, @villagers) }
+
   if @play is not none { fail JoinRefusal.village_full }
-  latest = @villagers.last_where(villager => villager.link is :computer(_))?.name
+  latest = @villagers.find_last_where(villager => villager.link is :computer(_))
     else fail JoinRefusal.village_full
-  @see_off(latest)
+  gone = @villagers.remove(latest)
+  @tell_everyone("{gone.name} leaves.")
 }
 
 fn Village.check_password(self, given: Name?) {
@@ -411,7 +414,7 @@ fn Village.invite(edit self, host: Name, name: Name, level: Level) {
 
   guest = Villager { name, key: none, link: :computer(level), outbox: Outbox.closed() }
   @tell_everyone("{guest.title()} arrives.")
-  @villagers.push(guest)
+  @add(guest)
 }
 
 fn Village.dismiss(edit self, host: Name, name: Name) {
@@ -517,6 +520,13 @@ fn Village.tell_everyone(edit self, message: Str) {
   claim all_hear(old @villagers, @villagers, message)
 
   for edit villager in @villagers { villager.outbox.add(message) }
+}
+
+fn Village.add(edit self, take newcomer: Villager) {
+  proved require @villagers.size < 4 and not @has(newcomer.name)
+  claim one_is_added(old @villagers, @villagers, newcomer)
+
+  @villagers.push(newcomer)
 }
 
 fn Village.see_off(edit self, name: Name) {

@@ -62,6 +62,22 @@ spec fn others_hear_goodbye(before: [Villager], after: [Villager], name: Name) -
   all_hear(before.filter(one => one.name != name), after, "{name} leaves.")
 }
 
+spec fn others_see_computer_go(before: [Villager], after: [Villager]) -> Bool {
+  opaque
+  latest_computer(before) is some(at)
+    and after.size == before.size - 1
+    and every i, stayer in after {
+      spec was = before[if i < at { i } else { i + 1 }]
+      stayer.is_same_but_for_news(was)
+        and stayer.outbox == added(was.outbox, "{before[at].name} leaves.")
+    }
+}
+
+spec fn one_is_added(before: [Villager], after: [Villager], newcomer: Villager) -> Bool {
+  opaque
+  after == before + [newcomer]
+}
+
 spec fn one_is_relinked(before: [Villager], after: [Villager], name: Name, link: Link) -> Bool {
   opaque
   after.size == before.size and every i, was in before {
@@ -226,6 +242,49 @@ proof fn those_who_stay_agree(
   }
 
   if have_heard_the_same(a, b, viewer) { filters_agree(a, b, viewer, name) }
+}
+
+proof fn arrivals_agree(
+  a: [Villager],
+  b: [Villager],
+  next_a: [Villager],
+  next_b: [Villager],
+  viewer: Name,
+  newcomer: Villager,
+) {
+  about have_heard_the_same(a, b, viewer),
+    one_is_added(a, next_a, newcomer),
+    one_is_added(b, next_b, newcomer)
+  claim if have_heard_the_same(a, b, viewer)
+      and one_is_added(a, next_a, newcomer)
+      and one_is_added(b, next_b, newcomer) {
+    have_heard_the_same(next_a, next_b, viewer)
+  }
+}
+
+proof fn displacements_agree(
+  a: [Villager],
+  b: [Villager],
+  next_a: [Villager],
+  next_b: [Villager],
+  viewer: Name,
+) {
+  about have_heard_the_same(a, b, viewer),
+    others_see_computer_go(a, next_a),
+    others_see_computer_go(b, next_b)
+  claim if have_heard_the_same(a, b, viewer)
+      and others_see_computer_go(a, next_a)
+      and others_see_computer_go(b, next_b) {
+    have_heard_the_same(next_a, next_b, viewer)
+  }
+}
+
+proof fn rolls_agree(ones: [Villager], others: [Villager], viewer: Name) {
+  about have_heard_the_same(ones, others, viewer)
+  claim if have_heard_the_same(ones, others, viewer) {
+    ones.map(one => one.title()) == others.map(one => one.title())
+      and latest_computer(ones) == latest_computer(others)
+  }
 }
 
 proof fn filters_agree(ones: [Villager], others: [Villager], viewer: Name, name: Name) {
