@@ -16,8 +16,22 @@ pub data Knowledge { name: Name, roofs: Roofs, rigging: Rigging, clue: Clue }
 // Where and how a net hangs, whichever two of its corners it's tied by.
 data Placement { area: Area, mesh: Mesh, height: Height }
 
+spec fn Placement.fits(self, poles: Roofs, rigging: Rigging) -> Bool {
+  (from, to) = higher_corners(poles, @area)
+  2 <= @area.square_count() <= @mesh.max_squares
+    and @height <= shorter_pole(poles, from, to)
+    and rigging.has_room(@area, @height)
+}
+
 // Returns none for a pass.
 pub fn choose(level: Level, known: Knowledge, seed: Int) -> Plan? {
+  claim if result is some(plan) { plan.fits(known.roofs, known.rigging) }
+  claim if level is :easy and result is some(plan) {
+    any square: Square {
+      known.clue.allows(square) and Area.between(plan.from, plan.to).covers(square)
+    }
+  }
+
   var rng = random.new(seed)
   legal = legal_placements(known.roofs, known.rigging)
   chosen = try match level {
@@ -42,6 +56,8 @@ fn most_promising(legal: [Placement], known: Knowledge, edit rng: random.Rng) ->
 
 // Each net that could go up now is listed once.
 fn legal_placements(poles: Roofs, rigging: Rigging) -> List<Placement> {
+  claim every one in result { one.fits(poles, rigging) }
+
   var legal = List<Placement>()
   for area in grid.all_areas() {
     (from, to) = higher_corners(poles, area)

@@ -120,23 +120,25 @@ pub fn Game.round(self) -> Int {
   @turns_taken / @seats.size + 1
 }
 
-spec fn Game.height_asked(self, plan: Plan) -> Height {
-  plan.height else min(@roofs.pole(plan.from), @roofs.pole(plan.to))
+spec fn Plan.height_asked(self, poles: Roofs) -> Height {
+  @height else min(poles.pole(@from), poles.pole(@to))
 }
 
 // The net is tied to two rooftops, isn't too large for its mesh or too high for either pole, and
 // shares no square with another at its height.
-pub spec fn Game.is_legal(self, plan: Plan) -> Bool {
-  columns = (plan.from.column - plan.to.column).abs() + 1
-  rows = (plan.from.row - plan.to.row).abs() + 1
-  height = @height_asked(plan)
-  2 <= columns * rows <= plan.mesh.max_squares
-    and height <= @roofs.pole(plan.from)
-    and height <= @roofs.pole(plan.to)
-    and every other in @rigging.nets {
-      other.height != height or not other.area.overlaps(Area.between(plan.from, plan.to))
+pub spec fn Plan.fits(self, poles: Roofs, rigging: Rigging) -> Bool {
+  columns = (@from.column - @to.column).abs() + 1
+  rows = (@from.row - @to.row).abs() + 1
+  height = @height_asked(poles)
+  2 <= columns * rows <= @mesh.max_squares
+    and height <= poles.pole(@from)
+    and height <= poles.pole(@to)
+    and every other in rigging.nets {
+      other.height != height or not other.area.overlaps(Area.between(@from, @to))
     }
 }
+
+pub spec fn Game.is_legal(self, plan: Plan) -> Bool { plan.fits(@roofs, @rigging) }
 
 pub fn Game.string(edit self, name: Name, plan: Plan) -> Net {
   claim succeeds == ((old self).player_to_move() == name and (old self).is_legal(plan))
@@ -145,7 +147,7 @@ pub fn Game.string(edit self, name: Name, plan: Plan) -> Net {
     result.owner == name
       and result.area == Area.between(plan.from, plan.to)
       and result.mesh == plan.mesh
-      and result.height == (old self).height_asked(plan)
+      and result.height == plan.height_asked(@roofs)
       and result.area.square_count() <= result.mesh.max_squares
       and result.height <= min(@roofs.pole(plan.from), @roofs.pole(plan.to))
       and is_permutation(@rigging.nets, old @rigging.nets + [result])

@@ -71,6 +71,11 @@ pub type Village {
     every i in 0..j { @villagers[i].name != later.name }
   }
 
+  // No key opens a computer's place.
+  claim every villager in @villagers {
+    if villager.link is :computer(_) { villager.key is none }
+  }
+
   // A game is dropped as soon as it's over, and never waits for someone who isn't here.
   claim if @play is some(play) { not play.game.is_over() and @has_players_of(play.game) }
 
@@ -229,6 +234,7 @@ pub fn Village.rejoin(
       and if was.link is :cut_off(held_until) { now < held_until }
   }
 
+  claim if (old self).has_computer(name) { fails }
   claim if fails { identical(self, old self) }
 
   // Nobody else hears of it, or loses their place.
@@ -277,6 +283,7 @@ pub fn Village.hold_seat(edit self, name: Name, now: MonotonicTime) {
 }
 
 fn Village.set_link(edit self, name: Name, link: Link) {
+  proved require link is not :computer(_)
   claim one_is_relinked(old @villagers, @villagers, name, link)
 
   @villagers[@position_of(name)].link = link
@@ -353,11 +360,25 @@ pub fn Village.act(edit self, name: Name, action: Action, now: MonotonicTime) {
 }
 
 pub fn Village.is_computers_turn(self) -> Bool {
+  claim result == (@play?.game.player_to_move() is some(name) and @has_computer(name))
+
   @play?.game.player_to_move() is some(name) and @level_of(name) is not none
 }
 
 // If it's a computer's turn, it moves by the same route as a person.
 pub fn Village.move_computer(edit self, now: MonotonicTime) {
+  // Its move is never refused, so its turn always ends. It never moves for a person.
+  claim if old @play is some(was) and (old self).is_computers_turn() {
+    if @play is some(play) { play.game.turns_taken > was.game.turns_taken }
+  } else {
+    identical(self, old self)
+  }
+
+  // Its luck is its own, and has nothing to do with the seed that the spout came from.
+  claim before computer_action(_, _, _, seed) {
+    last Random.below(_) returned drawn and drawn == seed
+  }
+
   playing = @play?.game else return
   name = playing.player_to_move() else panic("a finished game is dropped")
   level = @level_of(name) else return
@@ -418,6 +439,13 @@ fn Village.invite(edit self, host: Name, name: Name, level: Level) {
 }
 
 fn Village.dismiss(edit self, host: Name, name: Name) {
+  // It never puts a person out, or anyone during a game.
+  claim every other: Name {
+    @has(other)
+      == ((old self).has(other)
+        and not (other == name and old @play is none and (old self).has_computer(name)))
+  }
+
   if @play is not none { return @tell(host, under_way) }
   if @level_of(name) is none { return @tell(host, "No computer has that name.") }
   @see_off(name)
@@ -524,6 +552,7 @@ fn Village.tell_everyone(edit self, message: Str) {
 
 fn Village.add(edit self, take newcomer: Villager) {
   proved require @villagers.size < 4 and not @has(newcomer.name)
+  proved require if newcomer.link is :computer(_) { newcomer.key is none }
   claim one_is_added(old @villagers, @villagers, newcomer)
 
   @villagers.push(newcomer)

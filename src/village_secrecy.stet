@@ -250,6 +250,24 @@ fn stringing_keeps_secrets(
   proof_only(burst_together_or_look_alike(one, other, viewer))
 }
 
+// With the same luck, a computer picks the same action in both. Others then see that as they would
+// a person's, which `acting_keeps_secrets` covers.
+pub proof fn computer_knows_no_secrets(
+  one: Game,
+  other: Game,
+  name: Name,
+  level: Level,
+  seed: Int,
+) {
+  require one.looks_like(other, name)
+  claim if computer_action(one, name, level, seed) returns a
+      and computer_action(other, name, level, seed) returns b {
+    a == b
+  }
+
+  views_agree(one, other, name)
+}
+
 pub fn waiting_keeps_secrets(
   edit one: Village,
   edit other: Village,
