@@ -1,9 +1,9 @@
 # Nets Over the Village
 
-A placement game under a rain of fish, for one to four players over TCP. A waterspout is coming, and
-each villager has a private clue about where it will burst. You take turns stringing nets between
-the rooftops. High nets catch first, an overloaded one dumps everything onto those below, and the
-heaviest catch wins.
+A placement game under a rain of fish, for one to four people and computers, over TCP. A waterspout
+is coming, and each villager has a private clue about where it will burst. You take turns stringing
+nets between the rooftops. High nets catch first, an overloaded one dumps everything onto those
+below, and the heaviest catch wins.
 
 ## Running it
 
@@ -11,9 +11,11 @@ heaviest catch wins.
     tmp/main --listen 127.0.0.1:9000
 
 Each player connects with any line-by-line client, such as `nc 127.0.0.1 9000`. Those who join the
-same village play together, and you can try it alone:
+same village play together, and on your own you can play a computer. Type each of the last three lines
+when your turn comes, and pick another spot if gull's net is in the way:
 
     join cove ann
+    invite gull hard
     start
     net C3 F6 wide
     net G4 H6 small 1
@@ -22,21 +24,37 @@ same village play together, and you can try it alone:
 `rules` explains the game, `help` lists the commands, `look` shows the map and your clue, and `quit`
 leaves. Nothing is saved.
 
+## Computers
+
+Between games, any villager can type `invite NAME easy` or `invite NAME hard` to give an empty place
+to a computer, and `dismiss NAME` to send it away. It stays from game to game, has a clue of its own,
+moves within two seconds, and can win. It knows only what a person in its seat would be shown.
+
+- An **easy** one strings a random legal net over at least one of its clue's squares.
+- A **hard** one imagines 128 storms that fit its clue, drops them on the nets that are up, and strings
+  the net that would add most to its catch. It averages about 83 kg against someone who only passes,
+  and beats an easy one in about 88% of games.
+
+People come first. Between games, someone who joins a full village takes the place of its most
+recently invited computer. A village vanishes, with its computers, when its last person leaves.
+
 ## Passwords, and coming back
 
-`join cove ann kelp7` founds a village with a password, which everyone else then has to give. It
-lasts until the village is empty.
+`join cove ann t7qk2vw9hd4mzr6x` founds a village with a password, which everyone else then has to
+give. It lasts until the village vanishes.
 
 Each welcome ends with a line to keep, such as `rejoin cove ann 4k0x9qmw27ab`. If your connection
 ends during your game, your seat is held for 60 seconds, or until a new game starts, and typing that
 line on a new connection gets it back. Your turns go on meanwhile. It also works while your old
-connection still seems alive, and closes that one.
+connection still seems alive, and closes that one. Between games, it shows the village's last report.
 
 The limits:
 - Passwords and keys travel unencrypted, so anyone who can watch the network can use them.
 - An open village is open to anyone, who can fill its places or take several clues.
-- Guesses at a password aren't slowed down, so choose a long one. It can have 16 letters or digits.
+- Guesses at a password aren't slowed down. One connection has made 700,000 a second, which tries every
+  five-character password in a minute and a half. So make up a long one, of up to 16 letters or digits.
 - The server holds at most 1,000 seats, whoever they're for. Beyond that, a drop is a leaving at once.
+  One client can use them all up, which is the one way for an outsider to affect your game.
 
 ## The game
 
@@ -95,23 +113,33 @@ change that it's in.
   changes neither the game nor what anyone else in the village is told. They do share the server, and
   its 1,000 held seats.
 - A village lets a newcomer in if they give just the password that it was founded with, or none if it
-  has none, and the name is free and there's room, and only then. Without that, the refusal is about
-  the password alone. Nobody inside hears of any refusal.
+  has none, and the name is free, and there's room or, between games, a computer to make way, and only
+  then. Without the password, the refusal is about that alone. Nobody inside hears of any refusal.
 - A `rejoin` gets a villager's place if it has the key that they joined with, and they haven't been
   cut off for 60 seconds, and only then. Nothing else gives their place to another connection. A
   refused one changes nothing in the village.
 - Nobody else is told of a seat being held or of a return, and when someone joins, the others are
-  told at most their name. After that, the key is kept like the password, in a type that can't be
-  printed.
+  told at most their name, and that of a computer that made way. After that, the key is kept like the
+  password, in a type that can't be printed.
 - The seats that a village finds to have lapsed are just those held for 60 seconds, and none is held
   into a new game. That the server then makes those players leave is only tested.
+
+**Computers**
+- Given the same luck, a computer picks the same move whatever the spout and the others' clues are.
+  That luck is freshly drawn from the system's random numbers for each move.
+- A computer's net is always legal, so when it's asked to move, its turn ends. It never moves for a
+  person. That the server asks it promptly, and that it answers, is only tested.
+- An easy computer's net covers a square of its clue. That it passes only when it must is only tested.
+- No key gets a computer's place. `dismiss` removes only the computer that it names, and only between
+  games. A newcomer displaces only the latest computer, and the others hear of the leaving first.
 
 **Clues and secrets**
 - The spout bursts over one of the squares that each clue lists, and its fish fall within two
   squares of there.
 - Until the burst, nothing that a village tells a player or a watcher depends on the spout or on
   anyone else's clue, given their own clue and what everyone does and when. That includes refusals,
-  and what they're shown on coming back.
+  and what they're shown on coming back. A computer's nets are among the things that everyone does,
+  so they hint at its clue just as a person's do.
   The proof (src/village_secrecy.stet) begins once a game has been dealt, and ends where a
   villager's news is handed to their connection. It says nothing of how long a reply takes.
 - Each game is dealt a seed that's freshly drawn from the system's random numbers. That the spout
@@ -127,8 +155,13 @@ change that it's in.
 - The wording of the maps, the clues and the report, and that a village sends the report of the
   game that was played. The report is compared word for word with a plain model.
 - That keys are random, that the welcome gives the right one, and what a returning player is shown,
-  including the report that they missed.
+  including the last report.
+- That a village vanishes with its last person, the replies to `invite` and `dismiss`, and that no news
+  is kept for a computer.
+- That an easy computer's choices vary, and how well a hard one plays, over 2,000 games on the real
+  server. Its forecast is compared with a plain model.
 - Which endings of a connection hold a seat, the limit of 1,000, and that a connection which has been
   taken over is closed and no longer counts.
 - Reading commands, and the server itself: that news reaches only its own connection, its limits
-  and timeouts, a full server, a shutdown, players acting at once, and 100 games side by side.
+  and timeouts, a full server, a shutdown, players acting at once, and 100 games side by side, of people
+  or of hard computers.
