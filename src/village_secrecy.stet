@@ -50,14 +50,12 @@ pub fn joining_keeps_secrets(
   proved require one.looks_like(other, viewer)
   claim result
 
-  proof if one.play is some(a) and other.play is some(b) { views_agree(a.game, b.game, viewer) }
   prove one.has(name) == other.has(name) and one.villagers.size == other.villagers.size
   prove one.is_onlooker(name) == other.is_onlooker(name)
   is_same_answer = refusal_to_join(edit one, name, password, key, connection)
     == refusal_to_join(edit other, name, password, key, connection)
 
   prove is_same_answer
-  prove have_heard_the_same(one.villagers, other.villagers, viewer)
   proof_only(is_same_answer and one.looks_like(other, viewer))
 }
 
@@ -264,8 +262,6 @@ pub proof fn computer_knows_no_secrets(
       and computer_action(other, name, level, seed) returns b {
     a == b
   }
-
-  views_agree(one, other, name)
 }
 
 pub fn waiting_keeps_secrets(
