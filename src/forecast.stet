@@ -45,7 +45,7 @@ pub simd fn Forecast.gain(self, area: Area, mesh: Mesh, height: Height) -> Int {
   strength = u8(mesh.strength)
   var total: u16 = 0
   for i in 0..storm_count {
-    total +%= u16(if load[i] <= strength { spare[i] } else { 0 })
+    total += u16(if load[i] <= strength { spare[i] } else { 0 })
   }
 
   total
