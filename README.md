@@ -51,8 +51,9 @@ connection still seems alive, and closes that one. Between games, it shows the v
 The limits:
 - Passwords and keys travel unencrypted, so anyone who can watch the network can use them.
 - An open village is open to anyone, who can fill its places or take several clues.
-- Guesses at a password aren't slowed down. One connection has made 700,000 a second, which tries every
-  five-character password in a minute and a half. So make up a long one, of up to 16 letters or digits.
+- Guesses at a password aren't slowed down. One connection can make 700,000 a second or more, which
+  tries every five-character password in a minute and a half. So make up a long one. It can have 16
+  letters or digits.
 - The server holds at most 1,000 seats, whoever they're for. Beyond that, a drop is a leaving at once.
   One client can use them all up, which is the one way for an outsider to affect your game.
 
