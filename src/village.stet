@@ -387,6 +387,8 @@ pub fn Village.move_computer(edit self, now: MonotonicTime) {
 
 // The computer is given just what `view` shows a player.
 fn computer_action(playing: Game, name: Name, level: Level, seed: Int) -> Action {
+  claim result is :pass or (result is :string(plan) and playing.is_legal(plan))
+
   clue = playing.clue_for(name) else panic("a player has a clue")
   known = Knowledge { name, roofs: playing.roofs, rigging: playing.rigging, clue }
   if computer.choose(level, known, seed) is some(plan) { :string(plan) } else { :pass }
