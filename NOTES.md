@@ -1,7 +1,11 @@
 # Notes
 
 ## Open questions about the spec
-None.
+- Should players hear a watcher's `say`? The ticket says that the village hears a message, but it
+  doesn't mention watchers, and rule 8 says that nothing a watcher does reaches a player. The rule is
+  kept, so during a game only the watchers hear it.
+- Should a `say` line of over 256 bytes be refused like any other long message? For now it closes the
+  connection, as every line of that length does.
 
 ## Rules that must always hold
 1. Every fish ends in exactly one net or on the ground.
@@ -20,10 +24,14 @@ None.
     spout or on anyone else's clue.
 12. A computer obeys every rule about nets and turns, and never holds up a game.
 13. Nobody can take a computer's seat or see its clue, and computers alone never keep a village alive.
+14. A message never reaches anyone outside its village.
+15. Talking changes nothing in the game, including whose turn it is and the time that they have left.
+16. A message is always one line of plain characters under its speaker's own name, so it can't pass
+    for the server's news or for someone else's words.
 
 ## Other rules
 - A name, of a player or a village, is 1 to 16 ASCII letters or digits, and so is a password. Case
-  is ignored everywhere.
+  is ignored everywhere but in a message.
 - A village is closed if its founder gave a password, and otherwise open. It stays so until it
   vanishes. A password is never shown, and guesses at one aren't slowed down.
 - A village vanishes, with its computers and any game, when its last person leaves. Watchers and
@@ -73,6 +81,16 @@ None.
   only if there's none.
 - A hard computer averages at least 65 kg against a person who only passes. With an easy one seated
   too, it catches more than that one in at least 75% of games.
+- `say TEXT` works at any time. The village, with the speaker, hears "NAME says: TEXT" at once, in order
+  with its other news. During a game, only watchers hear a watcher, who isn't told so.
+- TEXT is the rest of the line as typed, without the spaces, tabs, carriage returns or form feeds at
+  either end. It has 1 to 200 characters, from the space to `~`. What it says isn't checked, so a
+  villager can bluff, or give away their own clue, their key or the password.
+- `say` is refused for, in order: no text, bad text, not having joined, and having been heard five
+  times in the past ten seconds. Only the sender hears, and a refused message doesn't count.
+- A message stops counting at ten seconds exactly. The count lasts through a drop, a `rejoin` and a new
+  game, but whoever leaves and joins again is a new villager, with none.
+- Talk isn't kept, so `look`, `join` and `rejoin` show none of it. Computers neither talk nor listen.
 - Turns and held seats are checked once a second, so the news of either running out can be that
   late. A key stops working at 60 seconds exactly.
 - A connection is closed after a line over 256 bytes, when it falls 32 KB of news behind, when it
