@@ -4,6 +4,7 @@ import ./game { Plan }
 import ./grid { Square }
 import ./names { Name, max_name_size }
 import ./nets { Height, Mesh }
+import ./speech { Message, max_message_size }
 
 pub type Command =
   | join(village: Name, name: Name, password: Name?)
@@ -14,7 +15,14 @@ pub type Command =
   | quit
 
 // What only someone in a village can do.
-pub type Action = start | string(Plan) | pass | look | invite(Name, Level) | dismiss(Name)
+pub type Action =
+  | start
+  | string(Plan)
+  | pass
+  | look
+  | invite(Name, Level)
+  | dismiss(Name)
+  | say(Message)
 
 pub data BadCommand { advice: Text }
 
@@ -29,6 +37,7 @@ pub const help = """
     net ROOF ROOF MESH [HEIGHT]  string a net by opposite corners: net C3 F6 wide
     pass                         give up this turn
     look                         show the map, your clue and whose turn it is
+    say TEXT                     talk to the village; players don't hear watchers
     rules                        explain the game
     help                         show these commands
     quit                         leave
@@ -58,6 +67,8 @@ pub fn parse(line: Str) -> Command {
     ["net", ..] => fail BadCommand { advice: "Write it like this: net C3 F6 wide" }
     ["pass"] => :act(:pass)
     ["look"] => :act(:look)
+    ["say"] => fail BadCommand { advice: "Write it like this: say good luck" }
+    ["say", ..] => :act(:say(parse_message(line.trim_start()["say".size..].trim())))
     ["rules"] => :rules
     ["help"] => :help
     ["quit"] => :quit
@@ -73,6 +84,11 @@ fn parse_name(word: Str) -> Name {
 fn parse_password(word: Str) -> Name {
   Name.of(word)
     else fail BadCommand { advice: "A password has 1 to {max_name_size} letters or digits." }
+}
+
+fn parse_message(text: Str) -> Message {
+  Message.of(text)
+    else fail BadCommand { advice: "A message has 1 to {max_message_size} plain characters." }
 }
 
 fn parse_plan(from: Str, to: Str, mesh: Str) -> Plan {

@@ -37,6 +37,31 @@ test "a name or a password is short, and can't hold punctuation or control chara
   }
 }
 
+expect parse(" \tSay\t It's  in the NORTH! \t\r") == :act(:say("It's  in the NORTH!"))
+expect parse("say say") == :act(:say("say"))
+expect parse("say  {"~".repeat(200)}  ") == :act(:say("~".repeat(200)))
+
+expect parse(each("say", " SAY \t ")) fails BadCommand {
+  advice: "Write it like this: say good luck",
+}
+
+test "a message can hold the characters from the space to ~, and no others" {
+  code = each(0..256)
+  text = "a{Char(u8(code))}b"
+  if 32 <= code <= 126 {
+    expect parse("say {text}") == :act(:say(text))
+  } else {
+    expect parse("say {text}") fails BadCommand {
+      advice: "A message has 1 to 200 plain characters.",
+    }
+  }
+}
+
+test "any text after say is kept as typed, or refused" (text: Text) {
+  parsed = parse("say {text}") catch _ { return }
+  expect parsed is :act(:say(message)) and message == text.trim()
+}
+
 test "any line is read or refused, without a panic" (line: Text) {
   _ = parse(line) catch _ { :help }
 }

@@ -63,6 +63,7 @@ test "a mistake is explained, and the connection stays open" with scenarios {
     expect help.contains("join VILLAGE NAME  ") and help.contains("join VILLAGE NAME PASSWORD")
     expect help.contains("rejoin VILLAGE NAME KEY")
     expect help.contains("invite NAME easy|hard") and help.contains("dismiss NAME")
+    expect help.contains("say TEXT")
     for line in ["start", "invite gull hard", "dismiss gull"] {
       expect send("ann", "{line}\n") == "Join a village first, like this: join cove ann\n"
     }
@@ -790,11 +791,122 @@ test "computers don't keep a village alive" with scenarios {
   })
 }
 
+test "a message reaches its own village as it was typed, and no other" with scenarios {
+  with_server(() => {
+    gather(["ann", "bob"])
+    _ = send("cy", "join bay cy\n")
+    expect receive("stranger") == greeting
+    expect send("ann", "SAY   Wait for  Di, OK?  \n") == "ann says: Wait for  Di, OK?\n"
+    expect receive("bob") == "ann says: Wait for  Di, OK?\n"
+    expect send("bob", "say one more?\r\n") == "bob says: one more?\n"
+    expect receive("ann") == "bob says: one more?\n"
+    expect receive("cy") == "" and receive("stranger") == ""
+  })
+}
+
+test "talking neither ends a turn nor extends it" with scenarios {
+  with_server(() => {
+    (first, second) = start_game()
+    turn_began = checkpoint()
+    seen = send(first, "look\n")
+    (bluff, retort) = ("{second} says: It's in the north\n", "{first} says: pass\n")
+    expect send(second, "say It's in the north\n") == bluff
+    expect send(first, "say pass\n") == bluff + retort
+    expect receive(second) == retort
+    expect send(first, "look\n") == seen and seen.contains("Your turn (1 of 3).")
+
+    wait_until(turn_began, 100s)
+    expect send(first, "say Hmm\n") == "{first} says: Hmm\n"
+    wait_until(turn_began, 118s)
+    expect receive(second) == "{first} says: Hmm\n"
+    wait_until(turn_began, 121s)
+    expect receive(second).starts_with("{first} is out of time.\n")
+  })
+}
+
+const say_example = "Write it like this: say good luck\n"
+const not_plain = "A message has 1 to 200 plain characters.\n"
+
+test "only its sender hears of a message that's empty, too long or not plain" with scenarios {
+  with_server(() => {
+    gather(["ann", "bob"])
+    expect send("ann", "say\nsay   \n") == say_example.repeat(2)
+    for text in ["x".repeat(201), "café", "a\tb", "a\u{1b}b", "a\rb"] {
+      expect send("ann", "say {text}\n") == not_plain
+    }
+
+    expect write_bytes("ann", concat(["say a", [0x9b], "b\n"]), 1s).bytes() == not_plain.bytes
+    expect send("ann", "sayhello\n") == "That isn't a command. Type help to see them.\n"
+    expect receive("bob") == ""
+
+    longest = "x".repeat(200)
+    expect send("ann", "say {longest}\n") == "ann says: {longest}\n"
+    expect receive("bob") == "ann says: {longest}\n"
+  })
+}
+
+test "a stranger's message is checked before they're told to join" with scenarios {
+  with_server(() => {
+    expect send("ann", "say hello\n")
+      == "{greeting}Join a village first, like this: join cove ann\n"
+    expect send("ann", "say\nsay café\n") == say_example + not_plain
+  })
+}
+
+test "talk isn't kept for someone who's cut off or comes later, and a computer ignores it"
+    with scenarios {
+  with_server(() => {
+    (_, bob) = (enter("ann"), enter("bob"))
+    var heard = send("ann", "invite gull hard\nstart\n")
+    close("bob")
+    expect send("ann", "say Still there?\n") == "ann says: Still there?\n"
+    back = send("bob", bob.rejoin_line + "look\n")
+    expect back.contains("Welcome back, bob.") and not back.contains("Still there?")
+    watching = send("cy", "join cove cy\nlook\n")
+    expect watching.contains("You can watch") and not watching.contains("Still there?")
+    expect send("ann", "say There you are\n") == "ann says: There you are\n"
+    expect receive("bob") == "ann says: There you are\n"
+
+    // A pass that's out of turn is refused, so this gets through either order of play.
+    for _ in 0..4 {
+      heard.add(send("ann", "pass\n"))
+      _ = send("bob", "pass\n")
+    }
+
+    heard.add(receive("ann"))
+    expect heard.contains("Type start to play again.\n") and moves_by("gull", heard) == 3
+    expect not heard.contains("says")
+    again = send("new", bob.rejoin_line)
+    expect again.contains("The waterspout bursts") and not again.contains("says")
+  })
+}
+
+test "when everyone talks and moves at once, they all hear it in one order" with scenarios {
+  with_server(() => {
+    (first, second) = start_game()
+    names: List<Str> = [first, second]
+    lines: List<Str> = ["say before\npass\nsay after\n", "say one\nsay two\nsay three\n"]
+    replies = simulate(only: [], () => tasks.map_index(2, i => send(names[i], lines[i])))
+    heard = List.filled_by(2, i => {
+      (replies[i] + receive(names[i])).lines()
+        .filter(line => line.contains(" says: ") or line.ends_with(" passes."))
+        .map(line => copy line)
+    })
+
+    expect heard[0] == heard[1]
+    expect heard[0].filter(line => line.starts_with(first))
+      == ["{first} says: before", "{first} passes.", "{first} says: after"]
+    expect heard[0].filter(line => line.starts_with(second))
+      == ["{second} says: one", "{second} says: two", "{second} says: three"]
+  })
+}
+
 test "a line may have 256 bytes, and no more" with scenarios {
   with_server(() => {
     if each(false, true) { gather(["ann"]) } else { _ = receive("ann") }
     expect send("ann", "help".pad_end(256) + "\n").starts_with("Commands:\n")
-    expect send("ann", "help".pad_end(257) + "\n") == "That line is too long. Goodbye.\n"
+    expect send("ann", each("help", "say hi").pad_end(257) + "\n")
+      == "That line is too long. Goodbye.\n"
   })
 }
 

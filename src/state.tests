@@ -43,6 +43,7 @@ test "nothing that a superseded connection does counts" with Shared = new() {
   expect member.take_outbox().text.contains("Your turn (1 of 3)")
 
   old_members[0].act(:pass)
+  old_members[0].act(:say("hello"))
   old_members[0].tell("hello")
   expect old_members[0].take_outbox() == Outbox.superseded()
   expect old_members[0].quit() == Outbox.superseded()

@@ -12,6 +12,7 @@ import ./outbox { Outbox }
 import ./report
 import ./roofs
 import ./secrets { Secret }
+import ./speech { Message }
 import ./spout
 
 pub const max_villagers = spout.Bearing.all.size  // Each needs a clue of a different bearing.
@@ -130,6 +131,15 @@ spec fn Village.is_undisturbed_by(self, was: Village, name: Name) -> Bool {
   if was.play is some(play) and not play.game.is_playing(name) {
     identical(@play, was.play)
       and every villager in was.villagers { villager.name == name or @villagers.has(villager) }
+  }
+}
+
+// The same, but only of the game and its players.
+spec fn Village.spares_players(self, was: Village, name: Name) -> Bool {
+  if was.play is some(play) and not play.game.is_playing(name) {
+    identical(@play, was.play) and every villager in was.villagers {
+      if play.game.is_playing(villager.name) { @villagers.has(villager) }
+    }
   }
 }
 
@@ -347,7 +357,10 @@ pub fn Village.act(edit self, name: Name, action: Action, now: MonotonicTime) {
   }
 
   claim if old @play is none and @play is some(play) { play.turn_ends == now + 2m }
-  claim @is_undisturbed_by(old self, name)
+
+  // A watcher's message is heard by the other watchers, but nothing of theirs reaches a player.
+  claim if action is not :say(_) { @is_undisturbed_by(old self, name) }
+  claim @spares_players(old self, name)
 
   match action {
     :start => @start(name, now)
@@ -356,6 +369,7 @@ pub fn Village.act(edit self, name: Name, action: Action, now: MonotonicTime) {
     :look => @look(name)
     :invite(guest, level) => @invite(name, guest, level)
     :dismiss(guest) => @dismiss(name, guest)
+    :say(message) => @say(name, message)
   }
 }
 
@@ -518,6 +532,11 @@ fn Village.look(edit self, name: Name) {
   @tell(name, "{view(playing, name)}\n{whose_turn(playing, name)}")
 }
 
+fn Village.say(edit self, name: Name, message: Message) {
+  line = speech.quote(name, message)
+  if @is_onlooker(name) { @tell_onlookers(line) } else { @tell_everyone(line) }
+}
+
 // Tells everyone whose turn it is now, or ends the game if there are no turns left.
 fn Village.begin_turn(edit self, take playing: Game, now: MonotonicTime) {
   proved require @has_players_of(playing)
@@ -550,6 +569,13 @@ fn Village.tell_everyone(edit self, message: Str) {
   claim all_hear(old @villagers, @villagers, message)
 
   for edit villager in @villagers { villager.outbox.add(message) }
+}
+
+fn Village.tell_onlookers(edit self, message: Str) {
+  play = @play else return
+  for edit villager in @villagers {
+    if not play.game.has_player(villager.name) { villager.outbox.add(message) }
+  }
 }
 
 fn Village.add(edit self, take newcomer: Villager) {

@@ -81,6 +81,22 @@ test "a latecomer only watches, even under the name of a player who left" {
   expect place.reply(name, "start").contains("Your clue")
 }
 
+test "watchers hear everyone, but players hear no watcher until the game is over" {
+  var place = village_at_play(["ann", "bob"], 1)
+  place.leave("bob", Clock.monotonic())
+  for name in ["bob", "cy"] { place.admit(name) }
+  for name in place.roll() { _ = place.news(name) }
+
+  expect place.reply("bob", "say Try the north") == "bob says: Try the north\n"
+  expect place.news("cy") == "bob says: Try the north\n" and place.news("ann") == ""
+  expect place.reply("ann", "say Hello?") == "ann says: Hello?\n"
+  for name in ["bob", "cy"] { expect place.news(name) == "ann says: Hello?\n" }
+
+  for _ in 0..3 { expect not place.reply("ann", "pass").contains("says") }
+  _ = place.reply("bob", "say Bad luck")
+  expect place.news("ann") == "bob says: Bad luck\n"
+}
+
 test "a seat is held for 60 seconds exactly, whenever the village is next checked" {
   now = Clock.monotonic()
   var place = village_at_play(["ann", "bob"], 1)
@@ -202,6 +218,7 @@ type Step =
   | look
   | pass
   | dawdle
+  | say
   | invite(Who, Level)
   | dismiss(Who)
   | string(Near, Near, Near, Near, Mesh, Height?)
@@ -223,6 +240,7 @@ fn Village.take_step(edit self, name: Name, step: Step, now: MonotonicTime) {
     :pass => @act(name, :pass, now)
     :invite(guest, level) => @act(name, :invite(guest.name, level), now)
     :dismiss(guest) => @act(name, :dismiss(guest.name), now)
+    :say => @act(name, :say("hello"), now)
     :dawdle => @pass_if_overdue(now + turn_time)
     :string(left, top, right, bottom, mesh, height) => {
       (from, to) = (Square { column: left, row: top }, Square { column: right, row: bottom })

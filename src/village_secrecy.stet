@@ -165,6 +165,7 @@ pub fn acting_keeps_secrets(
     :look => looking_keeps_secrets(edit one, edit other, viewer, name, now)
     :pass => passing_keeps_secrets(edit one, edit other, viewer, name, now)
     :string(plan) => stringing_keeps_secrets(edit one, edit other, viewer, name, plan, now)
+    :say(message) => saying_keeps_secrets(edit one, edit other, viewer, name, message, now)
     :start | :invite(_, _) | :dismiss(_) => {
       refusing_keeps_secrets(edit one, edit other, viewer, name, action, now)
     }
@@ -245,6 +246,24 @@ fn stringing_keeps_secrets(
 
   // This step keeps the search short.
   prove if one.play is not none { have_heard_the_same(one.villagers, other.villagers, viewer) }
+  proof_only(burst_together_or_look_alike(one, other, viewer))
+}
+
+// The message is the same in both, so this says nothing of what a speaker chooses to give away.
+fn saying_keeps_secrets(
+  edit one: Village,
+  edit other: Village,
+  viewer: Name,
+  name: Name,
+  message: Message,
+  now: MonotonicTime,
+) -> ProofOnly<Bool> fails nothing {
+  proved require one.looks_like(other, viewer) and one.play is not none
+  claim result
+
+  proof if one.play is some(a) and other.play is some(b) { views_agree(a.game, b.game, viewer) }
+  one.act(name, :say(message), now)
+  other.act(name, :say(message), now)
   proof_only(burst_together_or_look_alike(one, other, viewer))
 }
 
