@@ -853,6 +853,62 @@ test "a stranger's message is checked before they're told to join" with scenario
   })
 }
 
+const too_fast = "Give the others a chance to speak.\n"
+
+test "a villager is heard five times in ten seconds, even if they rejoin" with scenarios {
+  with_server(() => {
+    (ann, _) = (enter("ann"), enter("bob"))
+    _ = receive("ann")
+    began = checkpoint()
+    five = List.filled_by(5, i => "ann says: {i + 1}\n").join("")
+    expect send("ann", "say 1\nsay 2\nsay 3\nsay 4\nsay 5\nsay 6\n") == five + too_fast
+    expect send("bob", "say hi\n") == "{five}bob says: hi\n"
+
+    expect send("new", ann.rejoin_line).contains("Welcome back, ann.")
+    wait_until(began, 5s)
+    expect send("new", "say 7\n") == too_fast
+    wait_until(began, 12s)
+    expect send("new", "say 8\n") == "ann says: 8\n"
+    expect receive("bob") == "ann says: 8\n"
+  })
+}
+
+test "refused messages don't count, and their text is checked before their pace" with scenarios {
+  with_server(() => {
+    gather(["ann"])
+    began = checkpoint()
+    (five, heard) = ("say hi\n".repeat(5), "ann says: hi\n".repeat(5))
+    expect send("ann", "say\nsay café\n{five}") == say_example + not_plain + heard
+    wait_until(began, 9s)
+    expect send("ann", "say\nsay café\n{five}") == say_example + not_plain + too_fast.repeat(5)
+    wait_until(began, 11s)
+    expect send("ann", five) == heard
+  })
+}
+
+test "neither a new game nor a drop resets the count, and leaving ends a player's voice"
+    with scenarios {
+  with_server(() => {
+    (ann, _) = (enter("ann"), enter("bob"))
+    expect send("ann", "say hi\n".repeat(5) + "start\nsay hi\n").ends_with(too_fast)
+    close("ann")
+    expect send("ann", ann.rejoin_line + "say hi\n").ends_with(too_fast)
+    _ = send("ann", "quit\n")
+    expect send("new", "join cove ann\nsay hi\n").ends_with("ann says: hi\n")
+    expect receive("bob").count("ann says: hi\n") == 5
+  })
+}
+
+test "when two connections talk under one key at once, five messages get through" with scenarios {
+  with_server(() => {
+    (ann, _) = (enter("ann"), enter("bob"))
+    flood = "say hi\n".repeat(6)
+    (names, lines) = (["ann", "new"], [flood, ann.rejoin_line + flood])
+    _ = simulate(only: [], () => tasks.map_index(2, i => send(names[i], lines[i])))
+    expect receive("bob") == "ann says: hi\n".repeat(5)
+  })
+}
+
 test "talk isn't kept for someone who's cut off or comes later, and a computer ignores it"
     with scenarios {
   with_server(() => {

@@ -12,7 +12,7 @@ import ./outbox { Outbox }
 import ./report
 import ./roofs
 import ./secrets { Secret }
-import ./speech { Message }
+import ./speech { Message, Pace }
 import ./spout
 
 pub const max_villagers = spout.Bearing.all.size  // Each needs a clue of a different bearing.
@@ -27,10 +27,20 @@ pub type ConnectionId = distinct Int
 type Link = connected(ConnectionId) | cut_off(held_until: MonotonicTime) | computer(Level)
 
 // A computer has no key.
-data Villager { name: Name, key: Secret?, link: Link, outbox: Outbox = Outbox.new() }
+data Villager {
+  name: Name,
+  key: Secret?,
+  link: Link,
+  outbox: Outbox = Outbox.new(),
+  pace: Pace = Pace.new(),
+}
+
+spec fn Villager.has_same_place(self, other: Villager) -> Bool {
+  @name == other.name and @key == other.key and @link == other.link
+}
 
 spec fn Villager.is_same_but_for_news(self, other: Villager) -> Bool {
-  @name == other.name and @key == other.key and @link == other.link
+  @has_same_place(other) and @pace == other.pace
 }
 
 // Villagers are listed in the order that they arrived.
@@ -61,7 +71,7 @@ pub type Village {
   // Nothing else changes anyone's key, or which connection has their place.
   claim every method except [join, rejoin, hold_seat, add, set_link] {
     every villager in @villagers {
-      (any was in old @villagers { villager.is_same_but_for_news(was) })
+      (any was in old @villagers { villager.has_same_place(was) })
         or (villager.link is :computer(_) and not (old self).has(villager.name))
     }
   }
@@ -369,7 +379,7 @@ pub fn Village.act(edit self, name: Name, action: Action, now: MonotonicTime) {
     :look => @look(name)
     :invite(guest, level) => @invite(name, guest, level)
     :dismiss(guest) => @dismiss(name, guest)
-    :say(message) => @say(name, message)
+    :say(message) => @say(name, message, now)
   }
 }
 
@@ -532,9 +542,18 @@ fn Village.look(edit self, name: Name) {
   @tell(name, "{view(playing, name)}\n{whose_turn(playing, name)}")
 }
 
-fn Village.say(edit self, name: Name, message: Message) {
+fn Village.say(edit self, name: Name, message: Message, now: MonotonicTime) {
+  if not @villagers[@position_of(name)].pace.allows(now) {
+    return @tell(name, "Give the others a chance to speak.")
+  }
+
+  @count_message(name, now)
   line = speech.quote(name, message)
   if @is_onlooker(name) { @tell_onlookers(line) } else { @tell_everyone(line) }
+}
+
+fn Village.count_message(edit self, name: Name, now: MonotonicTime) {
+  @villagers[@position_of(name)].pace.record(now)
 }
 
 // Tells everyone whose turn it is now, or ends the game if there are no turns left.
