@@ -65,6 +65,24 @@ fn play_village(clients: [net.Conn]) {
   if kilograms_accounted_for(report) != shower_kilograms { panic("fish were lost in: {report}") }
 }
 
+// Everyone sends six of the longest messages at once, each of which names their village and seat.
+fn talk_in_village(village: Int, clients: [net.Conn]) {
+  messages = List.filled_by(seat_count, seat => "Seat {seat} of v{village}".pad_end(200, '!'))
+  transcripts = tasks.map_index(seat_count, seat => {
+    clients[seat].add("say {messages[seat]}\n".repeat(6).bytes)
+    read_past(clients[seat], "Give the others a chance to speak.\n")
+  })
+
+  for seat, client in clients {
+    client.add("look\n".bytes)
+    heard = transcripts[seat] + read_past(client, "The sky is clear.")
+    if heard.count(" says: ") != 5 * seat_count { panic("the wrong messages were heard: {heard}") }
+    for speaker, message in messages {
+      if heard.count("p{speaker} says: {message}\n") != 5 { panic("a message was lost: {heard}") }
+    }
+  }
+}
+
 // The players read nothing during the visits, and then play their game out.
 fn pester_players(port: net.Port) {
   clients = gather(port, "reef", 2)
@@ -72,7 +90,7 @@ fn pester_players(port: net.Port) {
   openings = clients.map(client => read_past(client, "turn (1 of 3)"))
   for _ in 0..visit_count {
     visitor = net.connect("127.0.0.1", port)
-    visitor.add("join reef mallorymallory12\nquit\n".bytes)
+    visitor.add("join reef mallorymallory12\nsay Look out!\nquit\n".bytes)
     _ = read_past(visitor, "You can watch")
     while visitor.next() is not none {}
   }
@@ -206,6 +224,7 @@ fn main() {
 
   villages = List.filled_by(village_count, village => gather(port, "v{village}", seat_count))
   _ = tasks.map(villages, clients => play_village(clients))
+  _ = tasks.map_index(village_count, village => talk_in_village(village, villages[village]))
   pester_players(port)
   hold_too_many_seats(port)
   judge_hard_computer(port)
