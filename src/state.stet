@@ -42,6 +42,11 @@ fn State.is_connected(self, village: Name, name: Name, connection: ConnectionId)
 
 // Every change goes through here, apart from those to the caller's own outbox.
 fn State.change_village<E>(edit self, edit tx: Tx, village: Str, change: fn(edit Village) fails E) {
+  // No other village is changed, or told anything.
+  claim every other: Text {
+    other == village or identical(@villages.get(other), (old @villages).get(other))
+  }
+
   edit place = @villages.at_to_edit(village)
   held_before = place.held_seat_count()
   change(edit place)

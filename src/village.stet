@@ -76,6 +76,15 @@ pub type Village {
     }
   }
 
+  // Only talking changes how often someone has been heard.
+  claim every method except [act, say, count_message] {
+    every villager in @villagers {
+      every was in old @villagers {
+        if was.name == villager.name { was.pace == villager.pace }
+      }
+    }
+  }
+
   // There are never too many for a game, and no two share a name, and so a clue.
   claim @villagers.size <= 4
   claim every j, later in @villagers {
@@ -149,6 +158,21 @@ spec fn Village.spares_players(self, was: Village, name: Name) -> Bool {
   if was.play is some(play) and not play.game.is_playing(name) {
     identical(@play, was.play) and every villager in was.villagers {
       if play.game.is_playing(villager.name) { @villagers.has(villager) }
+    }
+  }
+}
+
+// Everyone hears the line and it's counted, except that players don't hear a watcher. But a speaker
+// who has had five in ten seconds is only told so.
+spec fn Village.has_relayed(self, was: Village, name: Name, line: Str, now: MonotonicTime) -> Bool {
+  if any speaker in was.villagers { speaker.name == name and speaker.pace.count_at(now) >= 5 } {
+    one_hears(was.villagers, @villagers, name, "Give the others a chance to speak.")
+  } else {
+    @villagers.size == was.villagers.size and every i, one in was.villagers {
+      spec is_spared = was.is_playing(one.name) and not was.is_playing(name)
+      @villagers[i].has_same_place(one)
+        and @villagers[i].outbox == (if is_spared { one.outbox } else { added(one.outbox, line) })
+        and @villagers[i].pace == if one.name == name { recorded(one.pace, now) } else { one.pace }
     }
   }
 }
@@ -368,6 +392,10 @@ pub fn Village.act(edit self, name: Name, action: Action, now: MonotonicTime) {
 
   claim if old @play is none and @play is some(play) { play.turn_ends == now + 2m }
 
+  claim if action is :say(message) {
+    @has_relayed(old self, name, speech.quote(name, message), now)
+  }
+
   // A watcher's message is heard by the other watchers, but nothing of theirs reaches a player.
   claim if action is not :say(_) { @is_undisturbed_by(old self, name) }
   claim @spares_players(old self, name)
@@ -543,16 +571,20 @@ fn Village.look(edit self, name: Name) {
 }
 
 fn Village.say(edit self, name: Name, message: Message, now: MonotonicTime) {
-  if not @villagers[@position_of(name)].pace.allows(now) {
-    return @tell(name, "Give the others a chance to speak.")
-  }
+  if not @may_speak(name, now) { return @tell(name, "Give the others a chance to speak.") }
 
   @count_message(name, now)
   line = speech.quote(name, message)
   if @is_onlooker(name) { @tell_onlookers(line) } else { @tell_everyone(line) }
 }
 
+fn Village.may_speak(self, name: Name, now: MonotonicTime) -> Bool {
+  @villagers[@position_of(name)].pace.allows(now)
+}
+
 fn Village.count_message(edit self, name: Name, now: MonotonicTime) {
+  claim one_is_counted(old @villagers, @villagers, name, now)
+
   @villagers[@position_of(name)].pace.record(now)
 }
 
@@ -591,6 +623,10 @@ fn Village.tell_everyone(edit self, message: Str) {
 }
 
 fn Village.tell_onlookers(edit self, message: Str) {
+  claim if @play is some(play) {
+    onlookers_hear(old @villagers, @villagers, play.game, message)
+  }
+
   play = @play else return
   for edit villager in @villagers {
     if not play.game.has_player(villager.name) { villager.outbox.add(message) }

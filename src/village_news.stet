@@ -19,6 +19,14 @@ fn added(take outbox: Outbox, message: Str) -> Outbox {
   outbox
 }
 
+fn recorded(take pace: Pace, now: MonotonicTime) -> Pace {
+  claim never panics
+  claim terminates
+
+  pace.record(now)
+  pace
+}
+
 spec fn all_hear(before: [Villager], after: [Villager], message: Str) -> Bool {
   opaque
   after.size == before.size and every i, was in before {
@@ -31,6 +39,15 @@ spec fn one_hears(before: [Villager], after: [Villager], name: Name, message: St
   after.size == before.size and every i, was in before {
     after[i].is_same_but_for_news(was)
       and after[i].outbox == if was.name == name { added(was.outbox, message) } else { was.outbox }
+  }
+}
+
+spec fn onlookers_hear(before: [Villager], after: [Villager], playing: Game, message: Str) -> Bool {
+  opaque
+  after.size == before.size and every i, was in before {
+    after[i].is_same_but_for_news(was)
+      and after[i].outbox
+        == if playing.is_playing(was.name) { was.outbox } else { added(was.outbox, message) }
   }
 }
 
@@ -92,6 +109,19 @@ spec fn one_is_emptied(before: [Villager], after: [Villager], name: Name) -> Boo
   }
 }
 
+spec fn one_is_counted(
+  before: [Villager],
+  after: [Villager],
+  name: Name,
+  now: MonotonicTime,
+) -> Bool {
+  opaque
+  after.size == before.size and every i, was in before {
+    after[i]
+      == if was.name == name { Villager { ..was, pace: recorded(was.pace, now) } } else { was }
+  }
+}
+
 // All that a game gives the viewer to read is the same in both.
 proof fn views_agree(one: Game, other: Game, viewer: Name) {
   require one.looks_like(other, viewer)
@@ -139,6 +169,48 @@ proof fn replies_agree(
       and one_hears(a, next_a, name, message)
       and one_hears(b, next_b, name, twin)
       and (name != viewer or message == twin) {
+    have_heard_the_same(next_a, next_b, viewer)
+  }
+}
+
+proof fn asides_agree(
+  a: [Villager],
+  b: [Villager],
+  next_a: [Villager],
+  next_b: [Villager],
+  viewer: Name,
+  playing: Game,
+  twin: Game,
+  message: Str,
+) {
+  about have_heard_the_same(a, b, viewer),
+    onlookers_hear(a, next_a, playing, message),
+    onlookers_hear(b, next_b, twin, message)
+  claim if have_heard_the_same(a, b, viewer)
+      and onlookers_hear(a, next_a, playing, message)
+      and onlookers_hear(b, next_b, twin, message)
+      and playing.looks_like(twin, viewer) {
+    have_heard_the_same(next_a, next_b, viewer)
+  }
+
+  if playing.looks_like(twin, viewer) { views_agree(playing, twin, viewer) }
+}
+
+proof fn counts_agree(
+  a: [Villager],
+  b: [Villager],
+  next_a: [Villager],
+  next_b: [Villager],
+  viewer: Name,
+  name: Name,
+  now: MonotonicTime,
+) {
+  about have_heard_the_same(a, b, viewer),
+    one_is_counted(a, next_a, name, now),
+    one_is_counted(b, next_b, name, now)
+  claim if have_heard_the_same(a, b, viewer)
+      and one_is_counted(a, next_a, name, now)
+      and one_is_counted(b, next_b, name, now) {
     have_heard_the_same(next_a, next_b, viewer)
   }
 }

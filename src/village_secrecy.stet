@@ -262,9 +262,13 @@ fn saying_keeps_secrets(
   claim result
 
   proof if one.play is some(a) and other.play is some(b) { views_agree(a.game, b.game, viewer) }
+  prove one.is_onlooker(name) == other.is_onlooker(name)
+  prove one.may_speak(name, now) == other.may_speak(name, now)
   one.act(name, :say(message), now)
   other.act(name, :say(message), now)
-  proof_only(burst_together_or_look_alike(one, other, viewer))
+
+  prove have_heard_the_same(one.villagers, other.villagers, viewer)
+  proof_only(one.looks_like(other, viewer))
 }
 
 // With the same luck, a computer picks the same action in both. Others then see that as they would
