@@ -192,8 +192,6 @@ proof fn asides_agree(
       and playing.looks_like(twin, viewer) {
     have_heard_the_same(next_a, next_b, viewer)
   }
-
-  if playing.looks_like(twin, viewer) { views_agree(playing, twin, viewer) }
 }
 
 proof fn counts_agree(
