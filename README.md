@@ -24,6 +24,19 @@ when your turn comes, and pick another spot if gull's net is in the way:
 `rules` explains the game, `help` lists the commands, `look` shows the map and your clue, and `quit`
 leaves. Nothing is saved.
 
+## Talking
+
+`say TEXT` talks to your village, between games or during one, whoever's turn it is. After ann types
+`say Wait for Di, OK?`, everyone there hears `ann says: Wait for Di, OK?`.
+
+- A message has 1 to 200 plain characters, from the space to `~` in ASCII. A whole line of over 256
+  bytes closes the connection, as it does for any command.
+- You can be heard five times in ten seconds. Refused messages don't count, and `rejoin` doesn't reset
+  the count. Leaving and joining again does.
+- During a game, watchers hear everyone, but players don't hear watchers.
+- Talk isn't kept, so you miss what's said while you're cut off. Computers neither talk nor listen.
+- Nothing checks what you say. You can bluff about your clue, but keep your key to yourself.
+
 ## Computers
 
 Between games, any villager can type `invite NAME easy` or `invite NAME hard` to give an empty place
@@ -111,8 +124,8 @@ change that it's in.
 
 **Watchers, passwords and keys**
 - During a game, someone who isn't playing can join, leave, rejoin or type any command, and it
-  changes neither the game nor what anyone else in the village is told. They do share the server, and
-  its 1,000 held seats.
+  changes neither the game nor what any player is told. Other watchers hear only what they `say`. They
+  do share the server, and its 1,000 held seats.
 - A village lets a newcomer in if they give just the password that it was founded with, or none if it
   has none, and the name is free, and there's room or, between games, a computer to make way, and only
   then. Without the password, the refusal is about that alone. Nobody inside hears of any refusal.
@@ -124,6 +137,15 @@ change that it's in.
   password, in a type that can't be printed.
 - The seats that a village finds to have lapsed are just those held for 60 seconds, and none is held
   into a new game. That the server then makes those players leave is only tested.
+
+**Talk**
+- A message is added once to the news of everyone in the village, except that players don't hear a
+  watcher. If its speaker has been heard five times in the past ten seconds, and only then, it's
+  refused instead, which only they hear and which isn't counted. A drop or a `rejoin` keeps the count.
+- Talking leaves the game just as it was, including whose turn it is and when that runs out.
+- What's heard is one line of plain characters, whose first word is the speaker's name.
+- A change to one village, such as a message, changes no other, nor what anyone there is told. That a
+  connection speaks under its own name, in its own village, is only tested.
 
 **Computers**
 - Given the same luck, a computer picks the same move whatever the spout and the others' clues are.
@@ -140,7 +162,7 @@ change that it's in.
 - Until the burst, nothing that a village tells a player or a watcher depends on the spout or on
   anyone else's clue, given their own clue and what everyone does and when. That includes refusals,
   and what they're shown on coming back. A computer's nets are among the things that everyone does,
-  so they hint at its clue just as a person's do.
+  so they hint at its clue just as a person's do. So is talk, in which a player can give away their own.
   The proof (src/village_secrecy.stet) begins once a game has been dealt, and ends where a
   villager's news is handed to their connection. It says nothing of how long a reply takes.
 - Each game is dealt a seed that's freshly drawn from the system's random numbers. That the spout
@@ -159,6 +181,8 @@ change that it's in.
   including the last report.
 - That a village vanishes with its last person, the replies to `invite` and `dismiss`, and that no news
   is kept for a computer.
+- That a message is heard as it was typed, the refusals for its text, and that `look`, `join` and
+  `rejoin` show no talk.
 - That an easy computer's choices vary, and how well a hard one plays, over 2,000 games on the real
   server. Its forecast is compared with a plain model.
 - Which endings of a connection hold a seat, the limit of 1,000, and that a connection which has been
