@@ -68,7 +68,9 @@ The limits:
   tries every five-character password in a minute and a half. So make up a long one. It can have 16
   letters or digits.
 - The server holds at most 1,000 seats, whoever they're for. Beyond that, a drop is a leaving at once.
-  One client can use them all up, which is the one way for an outsider to affect your game.
+  One client can use them all up.
+- One client can also take all of the server's connections. A full server refuses you even if it's
+  holding your seat, so a drop can then cost you the game.
 
 ## The game
 
@@ -94,8 +96,12 @@ Then 190 kg of fish fall within two squares of the spout, and a report follows t
 
 ## What's proved
 
-These hold for every input, but only say what a call does if it returns. A panic fails the one
-change that it's in.
+These rules are proved for every input. They share three gaps:
+- They're about what a village does when it's asked. That the server passes on each command with its
+  sender's name, their village and the right time is only tested.
+- They say who is told something. That it then reaches them and nobody else, once and on a line of its
+  own, is only tested.
+- They don't rule out an internal error (a panic). If there is one, the change that it's in is undone.
 
 **The storm**
 - Every fish ends in exactly one net or on the ground.
@@ -116,55 +122,57 @@ change that it's in.
   over after three rounds, and the fish don't fall before then.
 - No move takes down a net, and passing and leaving keep the nets just as they were.
 - The player to move is always in the village. Their turn ends when they move or leave, or when the
-  village is checked after their two minutes. Nothing else ends it or extends it, and dropping and
-  coming back leave the game just as it was. That the server makes that check on time, and notices a
-  dropped connection, is only tested.
+  server finds that their two minutes are up. Nothing else ends it or extends it. That the server
+  checks on time is only tested.
+- Holding a cut-off player's seat, and giving it back, leave the game just as it was.
 - The news that a village holds for a slow reader never passes 32 KB, plus a goodbye. That doesn't
   count what their connection is already sending.
 
 **Watchers, passwords and keys**
 - During a game, someone who isn't playing can join, leave, rejoin or type any command, and it
-  changes neither the game nor what any player is told. Other watchers hear only what they `say`. They
-  do share the server, and its 1,000 held seats.
-- A village lets a newcomer in if they give just the password that it was founded with, or none if it
-  has none, and the name is free, and there's room or, between games, a computer to make way, and only
-  then. Without the password, the refusal is about that alone. Nobody inside hears of any refusal.
+  changes neither the game nor what any player is told. Other watchers hear only that person's
+  messages. This doesn't stop anyone from slowing the server, or using up its connections or held seats.
+- A newcomer gets in exactly when they have the right password, a free name and a place. The right
+  password is the one that the village was founded with, or none if it has none. Between games, a
+  computer's place will do.
+- A wrong password is refused without a word about who's inside. Nobody inside hears of any refusal.
 - A `rejoin` gets a villager's place if it has the key that they joined with, and they haven't been
   cut off for 60 seconds, and only then. Nothing else gives their place to another connection. A
   refused one changes nothing in the village.
-- Nobody else is told of a seat being held or of a return, and when someone joins, the others are
-  told at most their name, and that of a computer that made way. After that, the key is kept like the
-  password, in a type that can't be printed.
-- The seats that a village finds to have lapsed are just those held for 60 seconds, and none is held
-  into a new game. That the server then makes those players leave is only tested.
+- Nobody else is told of a held seat or a return. When someone joins, the others are told at most their
+  name, and that of a computer that made way. A village stores keys and passwords in a form that can't
+  be printed.
+- A held seat runs out after 60 seconds, and none is held into a new game. That the server makes its
+  player leave when it runs out is only tested.
 
 **Talk**
-- A message is added once to the news of everyone in the village, except that players don't hear a
-  watcher. If its speaker has been heard five times in the past ten seconds, and only then, it's
-  refused instead, which only they hear and which isn't counted. A drop or a `rejoin` keeps the count.
+- Everyone in the village is told a message, except that players don't hear a watcher.
+- A well-formed message is refused exactly when its speaker has been heard five times in the past ten
+  seconds. Only they hear the refusal, and it doesn't count. A drop or a `rejoin` keeps the count, but
+  leaving and joining again resets it.
 - Talking leaves the game just as it was, including whose turn it is and when that runs out.
-- What's heard is one line of plain characters, whose first word is the speaker's name.
-- A change to one village, such as a message, changes no other, nor what anyone there is told. That a
-  connection speaks under its own name, in its own village, is only tested.
+- A message is one line of plain characters, whose first word is the speaker's name. That "says:" comes
+  next, which sets it apart from the server's news, is only tested. A long one can still wrap on your
+  screen, so that its end looks like a line of news.
+- A message or a move in one village changes no other, nor what anyone there is told.
 
 **Computers**
 - Given the same luck, a computer picks the same move whatever the spout and the others' clues are.
   That luck is freshly drawn from the system's random numbers for each move.
 - A computer's net is always legal, so when it's asked to move, its turn ends. It never moves for a
   person. That the server asks it promptly, and that it answers, is only tested.
-- An easy computer's net covers a square of its clue. That it passes only when it must is only tested.
+- At the easy level, a computer's net covers a square of its clue. That a computer plays at the
+  level that you invited, and that an easy one passes only when it must, is only tested.
 - No key gets a computer's place. `dismiss` removes only the computer that it names, and only between
   games. A newcomer displaces only the latest computer, and the others hear of the leaving first.
 
 **Clues and secrets**
 - The spout bursts over one of the squares that each clue lists, and its fish fall within two
   squares of there.
-- Until the burst, nothing that a village tells a player or a watcher depends on the spout or on
-  anyone else's clue, given their own clue and what everyone does and when. That includes refusals,
-  and what they're shown on coming back. A computer's nets are among the things that everyone does,
-  so they hint at its clue just as a person's do. So is talk, in which a player can give away their own.
-  The proof (src/village_secrecy.stet) begins once a game has been dealt, and ends where a
-  villager's news is handed to their connection. It says nothing of how long a reply takes.
+- From the deal to the burst, a village tells you nothing about the spout or anyone else's clue, beyond
+  your own clue and what the others do. That holds for watchers, for refusals and for coming back. The
+  others' nets can still hint at their clues, even a computer's, and people can give theirs away by
+  talking. The proof (src/village_secrecy.stet) says nothing of how long a reply takes.
 - Each game is dealt a seed that's freshly drawn from the system's random numbers. That the spout
   comes from that seed, and the poles don't, is only tested.
 
