@@ -50,3 +50,42 @@ Each of these was seen. The shared 1,000 held seats and unslowed guesses are set
 Three slips were planted together in a scratch copy, and all 190 claims were still proved: news without
 its line ending, a message without "says:", and easy and hard computers swapped. So those parts are only
 tested. Of the tests, only test/run.stet catches the swap.
+
+## 2027-01-09, at b84cc69
+No bug found. This review looked where the one above didn't, and adds three gaps to its six.
+
+### What was tried
+All of it was on the built server, over real sockets.
+- 1.8 million random steps that mix joins, passwords, watchers, computers, drops, takeovers, old keys
+  and talk, through 38,000 games. After each, a separate model agreed on the news that everyone heard,
+  apart from what's in a map or a report. The server then held exactly 1,000 seats, and did so again
+  after another 1,000 had lapsed.
+- 81,000 nets by computers were all legal. In those 12,000 games, the `?` marks, the clue's words and
+  the final map of highest nets were right. A hard one averaged 84 kg, and beat an easy one in 87%.
+  The order of play, the drift of the fish and 200,000 spouts fitted their stated odds.
+- Lines that arrive a byte at a time, or with news in the middle, and lines cut short by a close, a
+  half-close or a reset. No part of a line was ever obeyed. Also every byte, and Unicode's spaces,
+  before, inside and after a `say`, and 20,000 commands sent at once.
+- Thirteen minutes on the real clock: silent strangers and villagers, a line left half typed, a player
+  who stops reading, and a game in which every person's turn runs out.
+- Floods from a watcher, from strangers and from 500 other villages, beside which a player's `look`
+  took at most 0.02 seconds. SIGTERM and SIGINT as 300 games start, and a restart on the same port.
+
+### For the owner to decide
+Each of these was seen, and each follows the rules as they're written.
+
+7. **Should a player keep their place if their drop is only noticed at the report?** bob has taken his
+   last turn, and ann takes hers. bob's end resets the connection when the report reaches it, as a
+   router does that has forgotten the connection. ann hears the report and "bob leaves." Two seconds
+   later, his `rejoin` line gets "No place is kept under that key.", so he never learns who won. With
+   the reset a second before ann's move, he's welcomed back and shown the report. Only a drop during a
+   game holds a seat, but `rejoin` shows the last report for the sake of connections that die unnoticed.
+8. **Should players be told who has been watching, once the game ends?** eve joins during ann's game,
+   and hears her `say just us?`. Nothing names eve to ann, neither `look` during the game nor any news
+   after it. In the same game bob quits, and a stranger joins as bob. After the report, ann hears "bob
+   says: Back again" with no arrival before it. A watcher's arrival was made silent before there was
+   talk to overhear. In a closed village, it takes the password.
+9. **Should a founder be told that their village is closed?** `join cove mary ann`, from someone called
+   Mary Ann, founds a village with the password `ann`. Her welcome as mary is just like an open
+   village's, and her friend's `join cove bob` gets "That village needs its password." She doesn't know
+   that she set one.
