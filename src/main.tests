@@ -966,6 +966,41 @@ test "a line may have 256 bytes, and no more" with scenarios {
   })
 }
 
+const too_long = "That line is too long.\n"
+const not_a_command = "That isn't a command. Type help to see them.\n"
+
+test "a pasted paragraph is refused, and costs neither a place nor a message" with scenarios {
+  with_server(() => {
+    (ann, _) = (enter("ann"), enter("bob"))
+    _ = receive("ann")
+    for size in [253, 100_000] { expect send("ann", "say {"x".repeat(size)}\n") == not_plain }
+    expect send("ann", "x".repeat(257) + "\n") == too_long
+    expect send("ann", "x".repeat(256) + "\n") == not_a_command
+    expect receive("bob") == ""
+
+    five = List.filled_by(5, i => "ann says: {i + 1}\n").join("")
+    expect send("ann", "say 1\nsay 2\nsay 3\nsay 4\nsay 5\n") == five
+    expect receive("bob") == five
+    expect send("new", ann.rejoin_line).contains("Welcome back, ann.")
+  })
+}
+
+test "neither end of a line that's too long is obeyed, even if it's never finished" with scenarios {
+  with_server(() => {
+    (first, second) = seat_players()
+    seen = send(first.name, "look\n")
+    expect seen.contains("Your clue") and seen.contains("Your turn (1 of 3).")
+    spaces = " ".repeat(300)
+    expect send(first.name, "pass{spaces}\n{spaces}quit\nlook\n") == too_long + too_long + seen
+    expect receive(second.name) == ""
+
+    expect send(first.name, "say {"x".repeat(400)}") == ""
+    close(first.name)
+    expect receive(second.name) == ""
+    expect send("new", first.rejoin_line) == "{greeting}Welcome back, {first.name}.\n{seen}"
+  })
+}
+
 test "a stranger can quit" with scenarios {
   with_server(() => {
     expect receive("ann") == greeting
