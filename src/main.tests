@@ -1001,6 +1001,78 @@ test "neither end of a line that's too long is obeyed, even if it's never finish
   })
 }
 
+type Word = say | start | pass | quit | help
+type Run = Int where 0 <= it <= 600
+type Piece = word(Word) | shouted(Word) | spaces(Run) | letters(Run) | byte(u8)
+
+fn spell(pieces: [Piece]) -> List<u8> {
+  pieces.flat_map(piece => match piece {
+    :word(word) => concat([word.name, " "])
+    :shouted(word) => concat([word.name.upper_ascii()])
+    :spaces(count) => List.filled(count, u8(' '))
+    :letters(count) => List.filled(count, u8('x'))
+    :byte(byte) => List.filled(if byte == '\n' { 0 } else { 1 }, byte)
+  })
+}
+
+// The line arrives in two parts, and has spaces in its middle if it would be too short without.
+test "whatever a long line holds, its sender gets one refusal and nothing else happens" (
+  opening: List<Piece>,
+  closing: List<Piece>,
+  split: Run,
+  is_crlf: Bool,
+  is_in_game: Bool,
+) with scenarios {
+  (front, back) = (spell(opening), spell(closing))
+  line = concat([front, " ".repeat(max(257 - front.size - back.size, 0)), back])
+  sent = concat([line, if is_crlf or line.ends_with("\r") { "\r\n" } else { "\n" }])
+  is_message = line[..256].words().first() is some(word) and word.equals_no_case_ascii("say")
+  at = min(split, sent.size - 1)
+
+  with_server(() => {
+    if not is_in_game { gather(["ann", "bob"]) }
+    (sender, other) = if is_in_game { start_game() } else { ("ann", "bob") }
+    seen = send(sender, "look\n")
+    expect write_bytes(sender, sent[..at], 1s).bytes().is_empty()
+    expect write_bytes(sender, sent[at..], 1s).bytes().utf8_lossy()
+      == if is_message { not_plain } else { too_long }
+    expect send(sender, "look\n") == seen and receive(other) == ""
+  })
+}
+
+type Interruption = ending | takeover | silence | shutdown
+
+test "a line that's half sent holds nothing up, however long it is" with scenarios {
+  with_server(() => {
+    (ann, _) = (enter("ann"), enter("bob"))
+    _ = receive("ann")
+    expect send("ann", "x".repeat(each(1, 256, 257, 258, 100_000))) == ""
+    _ = send("bob", "say hi\n")
+    expect receive("ann") == "bob says: hi\n"
+
+    match each(Interruption.all) {
+      :ending => {
+        last_words = write_bytes("ann", "x".repeat(256) + "\nquit\n", 1s)
+        expect last_words.bytes() == too_long.bytes and last_words.is_closed()
+      }
+      :takeover => {
+        _ = send("new", ann.rejoin_line)
+        expect receive("ann") == rejoined_elsewhere
+      }
+      :silence => {
+        wait(590s)
+        expect receive("ann") == ""
+        wait(20s)
+        expect receive("ann") == "You've been silent too long. Goodbye.\n"
+      }
+      :shutdown => {
+        send_sigterm()
+        expect receive("ann") == "The server is shutting down. Goodbye.\n"
+      }
+    }
+  })
+}
+
 test "a stranger can quit" with scenarios {
   with_server(() => {
     expect receive("ann") == greeting
