@@ -4,8 +4,6 @@
 - Should players hear a watcher's `say`? The ticket says that the village hears a message, but it
   doesn't mention watchers, and rule 8 says that nothing a watcher does reaches a player. The rule is
   kept, so during a game only the watchers hear it.
-- Should a `say` line of over 256 bytes be refused like any other long message? For now it closes the
-  connection, as every line of that length does.
 
 ## Rules that must always hold
 1. Every fish ends in exactly one net or on the ground.
@@ -28,6 +26,7 @@
 15. Talking changes nothing in the game, including whose turn it is and the time that they have left.
 16. A message is always one line of plain characters under its speaker's own name, so it can't pass
     for the server's news or for someone else's words.
+17. No part of a line that's too long is ever obeyed or heard.
 
 ## Other rules
 - A name, of a player or a village, is 1 to 16 ASCII letters or digits, and so is a password. Case
@@ -93,8 +92,12 @@
 - Talk isn't kept, so `look`, `join` and `rejoin` show none of it. Computers neither talk nor listen.
 - Turns and held seats are checked once a second, so the news of either running out can be that
   late. A key stops working at 60 seconds exactly.
-- A connection is closed after a line over 256 bytes, when it falls 32 KB of news behind, when it
-  reads nothing of what's being written for a minute, or after ten silent minutes before joining or in
-  mid-line. For a player in a game, each of those is a drop like any other.
+- A line may have 256 bytes, not counting its ending. A villager's longer one is refused whole when it
+  ends, as a bad message if the first word of its first 256 bytes is `say`, and otherwise as too long.
+  Only they hear, it counts as neither a message nor a turn, and their news keeps coming meanwhile.
+  Before joining, a longer line closes the connection.
+- A connection is closed when it falls 32 KB of news behind, when it reads nothing of what's being
+  written for a minute, or after ten silent minutes before joining or in mid-line. Each of those is a
+  drop like any other.
 - When the server is full, a newcomer is refused, or takes the place of a stranger who has yet to
   type anything.

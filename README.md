@@ -29,8 +29,9 @@ leaves. Nothing is saved.
 `say TEXT` talks to your village, between games or during one, whoever's turn it is. After ann types
 `say Wait for Di, OK?`, everyone there hears `ann says: Wait for Di, OK?`.
 
-- A message has 1 to 200 plain characters, from the space to `~` in ASCII. A whole line of over 256
-  bytes closes the connection, as it does for any command.
+- A message has 1 to 200 plain characters, from the space to `~` in ASCII. A longer one is refused whole,
+  as is any line of over 256 bytes, and you keep your place. Before you join, such a line closes the
+  connection.
 - You can be heard five times in ten seconds. Refused messages don't count, and `rejoin` doesn't reset
   the count. Leaving and joining again does.
 - During a game, watchers hear everyone, but players don't hear watchers.
@@ -195,6 +196,7 @@ These rules are proved for every input. They share three gaps:
   server. Its forecast is compared with a plain model.
 - Which endings of a connection hold a seat, the limit of 1,000, and that a connection which has been
   taken over is closed and no longer counts.
+- That a line that's too long gets one refusal, and that no part of it is obeyed or heard.
 - Reading commands, and the server itself: that news reaches only its own connection, its limits
   and timeouts, a full server, a shutdown, players acting at once, and 100 games side by side, of people
   or of hard computers.

@@ -26,6 +26,8 @@ pub type Action =
 
 pub data BadCommand { advice: Text }
 
+const bad_message = "A message has 1 to {max_message_size} plain characters."
+
 pub const help = """
   Commands:
     join VILLAGE NAME            enter a village, or found it
@@ -76,6 +78,15 @@ pub fn parse(line: Str) -> Command {
   }
 }
 
+// The reply to a line that's too long to read, and begins like this.
+pub fn refuse_long_line(beginning: Str) -> Text {
+  if beginning.lower_ascii().words().first() == "say" {
+    bad_message
+  } else {
+    "That line is too long."
+  }
+}
+
 fn parse_name(word: Str) -> Name {
   Name.of(word)
     else fail BadCommand { advice: "A name has 1 to {max_name_size} letters or digits." }
@@ -87,8 +98,7 @@ fn parse_password(word: Str) -> Name {
 }
 
 fn parse_message(text: Str) -> Message {
-  Message.of(text)
-    else fail BadCommand { advice: "A message has 1 to {max_message_size} plain characters." }
+  Message.of(text) else fail BadCommand { advice: bad_message }
 }
 
 fn parse_plan(from: Str, to: Str, mesh: Str) -> Plan {

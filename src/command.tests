@@ -62,6 +62,12 @@ test "any text after say is kept as typed, or refused" (text: Text) {
   expect parsed is :act(:say(message)) and message == text.trim()
 }
 
+test "a long line is refused as a message just if its first word is say" {
+  expect refuse_long_line(each("say hello", " \tSAY\thello", "  say"))
+    == "A message has 1 to 200 plain characters."
+  expect refuse_long_line(each("sayhello", "pass say", "  sa", "   ")) == "That line is too long."
+}
+
 test "any line is read or refused, without a panic" (line: Text) {
   _ = parse(line) catch _ { :help }
 }

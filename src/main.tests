@@ -488,15 +488,6 @@ test "a village lasts, password and all, while its only player is cut off" with 
   })
 }
 
-test "a line that's too long is a drop like any other" with scenarios {
-  with_server(() => {
-    (first, second) = seat_players()
-    expect send(first.name, "x".repeat(1000)) == "That line is too long. Goodbye.\n"
-    expect receive(second.name) == ""
-    expect send("new", first.rejoin_line).contains("Your turn (1 of 3).")
-  })
-}
-
 test "a player has two minutes, which looking and mistakes don't extend" with scenarios {
   with_server(() => {
     (first, second) = start_game()
@@ -959,10 +950,16 @@ test "when everyone talks and moves at once, they all hear it in one order" with
 
 test "a line may have 256 bytes, and no more" with scenarios {
   with_server(() => {
-    if each(false, true) { gather(["ann"]) } else { _ = receive("ann") }
-    expect send("ann", "help".pad_end(256) + "\n").starts_with("Commands:\n")
-    expect send("ann", each("help", "say hi").pad_end(257) + "\n")
-      == "That line is too long. Goodbye.\n"
+    has_joined = each(false, true)
+    if has_joined { gather(["ann"]) } else { _ = receive("ann") }
+    expect send("ann", "help".pad_end(256) + each("", "\r")) == ""
+    expect send("ann", "\n").starts_with("Commands:\n")
+
+    (line, refusal) = each(("help", too_long), ("say hi", not_plain))
+    reply = write_bytes("ann", line.pad_end(257) + "\n", 1s)
+    expect reply.bytes().utf8_lossy()
+      == if has_joined { refusal } else { "That line is too long. Goodbye.\n" }
+    expect reply.is_closed() != has_joined
   })
 }
 
@@ -1094,11 +1091,11 @@ test "a villager who quits still gets the news that came before" with scenarios 
   })
 }
 
-test "an endless line ends the connection" with scenarios {
+test "an endless line ends a stranger's connection" with scenarios {
   with_server(() => {
-    gather(["ann", "bob"])
-    expect send("ann", "x".repeat(1000)) == "That line is too long. Goodbye.\n"
-    expect receive("bob") == "ann leaves.\n"
+    expect receive("ann") == greeting
+    reply = write_bytes("ann", "x".repeat(1000), 1s)
+    expect reply.bytes().utf8_lossy() == "That line is too long. Goodbye.\n" and reply.is_closed()
   })
 }
 

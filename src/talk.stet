@@ -66,15 +66,28 @@ table explain(refusal: village.JoinRefusal) -> Str {
 fn serve_member(edit connection: listener.Connection, member: Member) {
   // A villager may wait a long time for friends. TCP keepalive drops a dead connection.
   connection.idle_timeout = forever
+  var refusal: Text? = none  // for the line that's arriving, once it's known to be too long
   loop {
     output = member.take_outbox()
     connection.send(output.text)
     if output.is_last { return }
 
     connection.mark_idle()
-    bytes = connection.read_line_or(max_line_size, member.changes(), () => member.has_output())
-      else continue
-    line = bytes.utf8_lossy()
+    bytes = next_line(edit connection, member) catch :too_long {
+      if refusal is none {
+        refusal = command.refuse_long_line(connection.buffered()[..max_line_size].utf8_lossy())
+      }
+
+      discard_line_so_far(edit connection)
+      continue
+    }
+
+    line = (bytes else continue).utf8_lossy()
+    if refusal.take() is some(advice) {
+      member.tell(advice)
+      continue
+    }
+
     if line.is_blank() { continue }
     parsed = command.parse(line) catch bad {
       member.tell(bad.advice)
@@ -89,6 +102,17 @@ fn serve_member(edit connection: listener.Connection, member: Member) {
       :quit => return connection.send(member.quit().text)
     }
   }
+}
+
+// Returns none if there's output to send first.
+fn next_line(edit connection: listener.Connection, member: Member) -> List<u8>? {
+  connection.read_line_or(max_line_size, member.changes(), () => member.has_output())
+}
+
+// Unlike `skip_line`, this doesn't wait for the line to end, which would hold up the news. It keeps
+// one byte, so that the listener still times the line as unfinished.
+fn discard_line_so_far(edit connection: listener.Connection) {
+  connection.skip(connection.buffered().find_or_end('\n') - 1)
 }
 
 // The listener calls this whenever a connection ends, unless handle_connection returned normally.

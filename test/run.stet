@@ -108,12 +108,25 @@ fn pester_players(port: net.Port) {
   })
 }
 
-// Starts a game alone, and is cut off by a line that's too long. The goodbye shows that the server
-// has seen the drop, which keeps the drops in order. Returns the line to rejoin with.
+// The line has 100 MB, which is far more than a connection's memory could hold.
+fn paste_a_book(port: net.Port) {
+  clients = gather(port, "library", 1)
+  client = clients[0]
+  page = "say ".repeat(16 << 10)
+  for _ in 0..1600 { client.add(page.bytes) }
+  client.add("\nsay Sorry\n".bytes)
+  heard = read_past(client, "p0 says: Sorry\n")
+  if heard.count("A message has 1 to 200") != 1 { panic("a long line got: {heard}") }
+}
+
+// Starts a game alone, and hangs up. Waiting for the server to close its end too keeps the drops in
+// order. Returns the line to rejoin with.
 fn start_and_drop(port: net.Port, village: Str) -> Text {
   client = net.connect("127.0.0.1", port)
-  client.add("join {village} ann kelp7\nstart\n{"x".repeat(300)}\n".bytes)
-  heard = read_past(client, "Goodbye.")
+  client.add("join {village} ann kelp7\nstart\n".bytes)
+  heard = read_past(client, "Your turn (1 of 3)")
+  Net.shutdown(client)
+  while client.next() is not none {}
   (heard.cut_text("If you're cut off, type: ").1 else panic("no key")).cut('\n').0
 }
 
@@ -226,6 +239,7 @@ fn main() {
   _ = tasks.map(villages, clients => play_village(clients))
   _ = tasks.map_index(village_count, village => talk_in_village(village, villages[village]))
   pester_players(port)
+  paste_a_book(port)
   hold_too_many_seats(port)
   judge_hard_computer(port)
   crowd_with_computers(port)
