@@ -469,6 +469,85 @@ test "a new game starts without anyone who's still cut off" with scenarios {
   })
 }
 
+// Passes every turn of a game for these people, who have joined. Returns the report.
+fn pass_to_report(names: [Str]) -> Text {
+  var heard = send(names[0], "start\n")
+  while not heard.contains("The waterspout bursts") {
+    for name in names {
+      reply = send(name, "pass\n")
+      if name == names[0] { heard.add(reply) }
+    }
+  }
+
+  for name in names { _ = receive(name) }
+  report_in(heard)
+}
+
+fn report_in(heard: Str) -> Text {
+  (first_words, last_line) = ("The waterspout bursts", "Type start to play again.\n")
+  rest = heard.cut_text(first_words).1 else panic("no report in: {heard}")
+  "{first_words}{rest.cut_text(last_line).0}{last_line}"
+}
+
+type Sequel = comes_back | stays_away | new_game
+
+test "a player who's cut off just after the report keeps their place" with scenarios {
+  with_server(() => {
+    (_, bob) = (enter("ann"), enter("bob"))
+    report = pass_to_report(["ann", "bob"])
+    close("bob")
+    dropped = checkpoint()
+    roll = "In the village: ann, bob.\n{clear_sky}"
+    expect receive("ann") == "" and send("ann", "look\n") == roll
+    expect send("other", "join cove bob\n")
+      == "{greeting}Someone in that village has that name. Pick another.\n"
+
+    wait_until(dropped, 30s)
+    match each(Sequel.all) {
+      :comes_back => {
+        expect send("new", bob.rejoin_line) == "{greeting}Welcome back, bob.\n{report}{roll}"
+        wait(1m)
+        expect receive("ann") == ""
+      }
+      :stays_away => {
+        wait_until(dropped, 58s)
+        expect receive("ann") == ""
+        wait_until(dropped, 61s)
+        expect receive("ann") == "bob leaves.\n"
+      }
+      :new_game => {
+        expect send("ann", "start\n")
+          .starts_with("bob leaves.\nA waterspout is coming! Order of play: ann.\n")
+      }
+    }
+  })
+}
+
+test "a village's only person finds its computer still there after such a drop" with scenarios {
+  with_server(() => {
+    ann = enter("ann")
+    _ = send("ann", "invite gull easy\n")
+    report = pass_to_report(["ann"])
+    close("ann")
+    wait(30s)
+    roll = "In the village: ann, gull (easy computer).\n{clear_sky}"
+    expect send("new", ann.rejoin_line) == "{greeting}Welcome back, ann.\n{report}{roll}"
+  })
+}
+
+test "a quit just after the report is a leaving at once, and so is a later drop" with scenarios {
+  with_server(() => {
+    (_, bob, cy) = (enter("ann"), enter("bob"), enter("cy"))
+    _ = pass_to_report(["ann", "bob", "cy"])
+    _ = send("bob", "quit\n")
+    expect receive("ann") == "bob leaves.\n"
+    wait(10s)
+    close("cy")
+    expect receive("ann") == "cy leaves.\n"
+    expect send("new", bob.rejoin_line + cy.rejoin_line) == greeting + no_place + no_place
+  })
+}
+
 test "a village lasts, password and all, while its only player is cut off" with scenarios {
   with_server(() => {
     line = rejoin_line(send("ann", "join bay ann kelp7\n"))
