@@ -1,9 +1,9 @@
 fn village_count() -> Int { shared_state.read(Shared, state => state.villages.size()) }
 
-// The key is the last word of a welcome.
+// The key is the last word of a welcome, which other news may follow.
 fn Member.read_key(self) -> Text {
-  welcome = @take_outbox().text
-  welcome.words().last() else panic("no welcome")
+  heard = @take_outbox().text
+  (heard.cut_text("rejoin {@village} {@name} ").1 else panic("no welcome")).cut('\n').0
 }
 
 test "a village vanishes with its last villager, even in the middle of a game" with Shared = new() {
@@ -65,6 +65,63 @@ fn start_and_drop(village: Name) -> Text {
 fn can_rejoin(village: Str, key: Str) -> Bool {
   _ = rejoin(village, "ann", key) catch _ { return false }
   true
+}
+
+type Ending = last_move | computers_move | deadline | quitting | lapsing
+type Role = player | watcher | latecomer
+type HalfSeconds = Int where 0 <= it <= 24
+
+fn is_at_play(name: Name) -> Bool {
+  shared_state.read(Shared, state => state.villages.at("cove").is_playing(name))
+}
+
+// Ann ends the game that's under way in this manner. Until then, everyone else plays promptly.
+fn play_out(edit members: Map<Text, Member>, ending: Ending) {
+  if ending is :quitting { _ = members["ann"].quit() }
+  if ending is :lapsing { _ = members.swap_remove("ann") }
+  while is_at_play("ann") or is_at_play("bob") or is_at_play("gull") {
+    move_computer_in("cove")
+    for name, member in members {
+      if name != "ann" or ending is not :deadline { member.act(:pass) }
+    }
+
+    if ending is :deadline | :lapsing and is_at_play("ann") {
+      _ = tasks.sleep(10s)
+      end_what_is_overdue("cove", Clock.monotonic())
+    }
+  }
+}
+
+test "whoever drops within ten seconds of a report has 60 seconds to come back for it" (
+  role: Role,
+  ending: Ending,
+  delay: HalfSeconds,
+  is_late: Bool,
+) with Shared = new() {
+  var members = Map<Text, Member>()
+  members["ann"] = join("cove", "ann", none)
+  if ending is :computers_move { members["ann"].act(:invite("gull", :easy)) }
+  if role is :player { members["bob"] = join("cove", "bob", none) }
+  members["ann"].act(:start)
+  if role is :watcher { members["bob"] = join("cove", "bob", none) }
+  members["cy"] = join("cove", "cy", none)  // She keeps the village alive.
+  var key = if role is :latecomer { "" } else { members["bob"].read_key() }
+  play_out(edit members, ending)
+  if role is :latecomer {
+    members["bob"] = join("cove", "bob", none)
+    key = members["bob"].read_key()
+  }
+
+  _ = tasks.sleep(500ms * delay)
+  _ = members["cy"].take_outbox()
+  _ = members.swap_remove("bob")
+  is_held = delay < 20
+  expect members["cy"].take_outbox().text == if is_held { "" } else { "bob leaves.\n" }
+  expect shared_state.read(Shared, state => state.held_seat_count) == if is_held { 1 } else { 0 }
+
+  _ = tasks.sleep(if is_late { 60s } else { 60s - 1ms })
+  shown = rejoin("cove", "bob", key).take_outbox().text catch _ { "" }
+  expect shown.contains("The catch: ") == (is_held and not is_late)
 }
 
 type Freeing = rejoining | lapsing | new_game
