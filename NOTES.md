@@ -34,7 +34,7 @@
 - A village is closed if its founder gave a password, and otherwise open. It stays so until it
   vanishes. A password is never shown, and guesses at one aren't slowed down.
 - A village vanishes, with its computers and any game, when its last person leaves. Watchers and
-  players with held seats count as people.
+  those with held seats count as people.
 - A closed village refuses a wrong or missing password, and an open one refuses any password. That
   comes before the refusals for a taken name or a full village, and nobody inside hears of it.
 - Any villager may start a game, which seats everyone present in a random order that repeats each round.
@@ -60,7 +60,10 @@
 - A player whose connection ends during their game, other than by `quit`, is cut off. They keep their
   name, place, seat and clue for 60 seconds, and their turns come as usual. Then they leave, or sooner
   if a new game starts. Each drop has its own 60 seconds.
-- Anyone else whose connection ends leaves at once, and so does a player if 1,000 seats are held already.
+- Anyone whose connection ends, other than by `quit`, less than ten seconds after their village's report
+  and before its next game, is cut off in the same way. That includes someone who watched the game, or
+  joined after it.
+- Anyone else whose connection ends leaves at once, and so does anyone if 1,000 seats are held already.
 - `rejoin` needs the key and no password. Between games it shows the village's last report, if it has
   one, and then it shows what `look` does. Other news that they missed isn't repeated.
 - `rejoin` also takes over from a connection that still seems alive, in a game or not. That one is

@@ -58,9 +58,10 @@ recently invited computer. A village vanishes, with its computers, when its last
 give. It lasts until the village vanishes.
 
 Each welcome ends with a line to keep, such as `rejoin cove ann 4k0x9qmw27ab`. If your connection
-ends during your game, your seat is held for 60 seconds, or until a new game starts, and typing that
-line on a new connection gets it back. Your turns go on meanwhile. It also works while your old
-connection still seems alive, and closes that one. Between games, it shows the village's last report.
+ends during your game, or between games within ten seconds of the report, your seat is held for 60
+seconds, or until a new game starts. Typing that line on a new connection gets it back. Your turns go
+on meanwhile. It also works while your old connection still seems alive, and closes that one. Between
+games, it shows the village's last report.
 
 The limits:
 - Passwords and keys travel unencrypted, so anyone who can watch the network can use them.
@@ -194,8 +195,8 @@ These rules are proved for every input. They share three gaps:
   `rejoin` show no talk.
 - That an easy computer's choices vary, and how well a hard one plays, over 2,000 games on the real
   server. Its forecast is compared with a plain model.
-- Which endings of a connection hold a seat, the limit of 1,000, and that a connection which has been
-  taken over is closed and no longer counts.
+- Which endings of a connection hold a seat, during a game or just after its report, the limit of
+  1,000, and that a connection which has been taken over is closed and no longer counts.
 - That a line that's too long gets one refusal, and that no part of it is obeyed or heard.
 - Reading commands, and the server itself: that news reaches only its own connection, its limits
   and timeouts, a full server, a shutdown, players acting at once, and 100 games side by side, of people

@@ -433,7 +433,7 @@ test "a player who was cut off when the fish fell gets the report" with scenario
     expect send("newer", first.rejoin_line) == welcome_back + report + roll + clear_sky
     expect receive(second.name) == ""
 
-    // Their game is over, so this drop is a leaving.
+    // Their game ended over ten seconds ago, so this drop is a leaving.
     close("newer")
     expect receive(second.name) == "{first.name} leaves.\n"
   })

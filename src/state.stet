@@ -102,7 +102,7 @@ fn hang_up(village: Name, name: Name, connection: ConnectionId) {
     if not state.is_connected(village, name, connection) { return }
     has_room = state.held_seat_count < max_held_seats
     state.change_village(edit tx, village, (edit place) => {
-      if has_room and place.is_playing(name) {
+      if has_room and place.may_hold_seat(name, now) {
         place.hold_seat(name, now)
       } else {
         place.leave(name, now)

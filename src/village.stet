@@ -18,6 +18,7 @@ import ./spout
 pub const max_villagers = spout.Bearing.all.size  // Each needs a clue of a different bearing.
 pub const turn_time = 2m
 const hold_time = 60s
+const report_grace = 10s  // A dead connection may only come to light when the report is sent to it.
 
 const no_game = "The sky is clear. Type start when everyone is here."
 const under_way = "A game is already under way."
@@ -51,12 +52,14 @@ spec fn latest_computer(villagers: [Villager]) -> Int? {
 // A game that's under way, and when the player to move runs out of time.
 data Play { game: Game, turn_ends: MonotonicTime }
 
+data Report { text: Text, sent_at: MonotonicTime }
+
 pub type Village {
   name: Name,
   password: Secret?,
   villagers: List<Villager> = [],
   play: Play? = none,
-  last_report: Text? = none,
+  last_report: Report? = none,
 }
   // A village stays as open or as closed as it was founded.
   claim every method { @password == old @password }
@@ -299,7 +302,7 @@ pub fn Village.rejoin(
   @tell(name, "Welcome back, {name}.")
 
   // The report may have gone to a connection that had died unnoticed.
-  if @play is none and @last_report is some(missed) { @tell(name, missed) }
+  if @play is none and @last_report is some(missed) { @tell(name, missed.text) }
   @look(name)
 }
 
@@ -318,9 +321,15 @@ pub fn Village.is_playing(self, name: Name) -> Bool {
   @play is some(play) and play.game.has_player(name)
 }
 
-// The game goes on just as if the player were still connected.
+// Whether this villager should keep their place if their connection ends now.
+pub fn Village.may_hold_seat(self, name: Name, now: MonotonicTime) -> Bool {
+  if @play is not none { return @is_playing(name) }
+  @last_report is some(last) and now - last.sent_at < report_grace
+}
+
+// The village goes on just as if they were still connected.
 pub fn Village.hold_seat(edit self, name: Name, now: MonotonicTime) {
-  require @is_playing(name)
+  require @may_hold_seat(name, now)
   claim one_is_relinked(old @villagers, @villagers, name, :cut_off(now + 60s))
 
   @set_link(name, :cut_off(now + hold_time))
@@ -607,7 +616,7 @@ fn Village.begin_turn(edit self, take playing: Game, now: MonotonicTime) {
       Type start to play again.
       """
     @tell_everyone(ending)
-    @last_report = ending
+    @last_report = Report { text: ending, sent_at: now }
     @play = none
     return
   }

@@ -107,6 +107,19 @@ test "a seat is held for 60 seconds exactly, whenever the village is next checke
   expect place.lapsed(now + 1h) == []
 }
 
+test "a drop holds a seat until ten seconds after the report exactly, or the next game" {
+  now = Clock.monotonic()
+  var place = village_of(["ann"])
+  expect not place.may_hold_seat("ann", now)
+  place.act("ann", :start, now)
+  for _ in 0..3 { place.act("ann", :pass, now + 1m) }
+  expect place.may_hold_seat("ann", now + 70s - 1ms) and not place.may_hold_seat("ann", now + 70s)
+
+  place.act("ann", :start, now + 1m)
+  place.admit("bob")
+  expect not place.may_hold_seat("bob", now + 1m)
+}
+
 test "no amount of news costs a cut-off player their seat, or the report" {
   now = Clock.monotonic()
   var place = village_at_play(["ann", "bob"], 1)
@@ -233,7 +246,7 @@ fn Village.take_step(edit self, name: Name, step: Step, now: MonotonicTime) {
 
   match step {
     :come_or_go => @leave(name, now)
-    :drop => if @is_playing(name) { @hold_seat(name, now) } else { @leave(name, now) }
+    :drop => if @may_hold_seat(name, now) { @hold_seat(name, now) } else { @leave(name, now) }
     :rejoin => @come_back(name, now) catch _ { panic("{name} has a key, and is in time") }
     :start => @act(name, :start, now)
     :look => @act(name, :look, now)

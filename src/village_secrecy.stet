@@ -77,11 +77,11 @@ pub fn dropping_keeps_secrets(
   name: Name,
   now: MonotonicTime,
 ) -> ProofOnly<Bool> fails nothing {
-  proved require one.looks_like(other, viewer)
+  proved require one.looks_like(other, viewer) and one.play is not none
   claim result
 
-  if one.is_playing(name) { one.hold_seat(name, now) }
-  if other.is_playing(name) { other.hold_seat(name, now) }
+  if one.may_hold_seat(name, now) { one.hold_seat(name, now) }
+  if other.may_hold_seat(name, now) { other.hold_seat(name, now) }
   proof_only(one.looks_like(other, viewer))
 }
 

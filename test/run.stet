@@ -105,6 +105,8 @@ fn pester_players(port: net.Port) {
 
     heard.add(read_past(clients[seat], "Type start to play again."))
     if heard.contains("mallory") { panic("a player heard of the visitor") }
+    clients[seat].add("quit\n".bytes)  // A drop would use up a held seat.
+    while clients[seat].next() is not none {}
   })
 }
 
@@ -127,6 +129,10 @@ fn start_and_drop(port: net.Port, village: Str) -> Text {
   heard = read_past(client, "Your turn (1 of 3)")
   Net.shutdown(client)
   while client.next() is not none {}
+  rejoin_line(heard)
+}
+
+fn rejoin_line(heard: Str) -> Text {
   (heard.cut_text("If you're cut off, type: ").1 else panic("no key")).cut('\n').0
 }
 
@@ -140,6 +146,19 @@ fn hold_too_many_seats(port: net.Port) {
       if i < max_held_seats { "Your turn (1 of 3)" } else { "No place is kept" },
     )
   }
+}
+
+// Like a router that has forgotten the connection, this resets it when the report arrives.
+fn reset_at_report(port: net.Port) {
+  client = net.connect("127.0.0.1", port)
+  client.add("join shoal ann\nstart\npass\npass\npass\n".bytes)
+  line = rejoin_line(read_past(client, "The waterspout bursts"))
+  net.reset(client)
+  _ = tasks.sleep(200ms)
+
+  again = net.connect("127.0.0.1", port)
+  again.add("{line}\nquit\n".bytes)
+  _ = read_past(again, "The catch: ann 0 kg.")
 }
 
 // Each guest is a name and a level.
@@ -241,6 +260,7 @@ fn main() {
   pester_players(port)
   paste_a_book(port)
   hold_too_many_seats(port)
+  reset_at_report(port)
   judge_hard_computer(port)
   crowd_with_computers(port)
 
