@@ -412,6 +412,34 @@ test "a watcher can take over their own connection, but leaves at once if it dro
   })
 }
 
+test "the watchers who are still there are announced after the report, once" with scenarios {
+  with_server(() => {
+    (ann, _) = (enter("ann"), enter("bob"))
+    _ = send("ann", "start\n")
+    _ = send("di", "join cove di\nquit\n")
+    _ = enter("eve")
+    expect receive("ann") == ""
+    _ = send("bob", "quit\n")
+    expect receive("ann").starts_with("bob leaves.\n")
+    expect send("newcomer", "join cove bob\n").contains("You can watch")
+    expect receive("ann") == ""
+
+    heard = send("ann", "pass\n".repeat(3))
+    report = report_in(heard)
+    expect heard.ends_with("{report}eve arrives.\nbob arrives.\n")
+    expect receive("eve").ends_with("{report}bob arrives.\n")
+    expect receive("newcomer").ends_with("{report}eve arrives.\n")
+    expect send("new", ann.rejoin_line)
+      == "{greeting}Welcome back, ann.\n{report}In the village: ann, eve, bob.\n{clear_sky}"
+
+    _ = send("new", "start\n")
+    for _ in 0..4 { wait(5m) }
+    for name in ["new", "eve", "newcomer"] {
+      expect receive(name).ends_with("Type start to play again.\n")
+    }
+  })
+}
+
 // Passes every turn, and cuts the first player off before the last. Returns what the second hears
 // from then on.
 fn finish_without(first: Player, second: Player) -> Text {
