@@ -383,3 +383,35 @@ test "during a game, nothing that anyone else does reaches a player" (steps: Lis
     expect place.play == before
   }
 }
+
+// Follows who is in the village, as someone who reads this news would.
+fn read_roll(edit known: Set<Text>, news: Str) {
+  for line in news.lines() {
+    name = line.cut(' ').0
+    if line.cut_text("In the village: ").1 is some(roll) {
+      known = Set.of(roll.trim_suffix(".").split_text(", ").map(title => copy title.cut(' ').0))
+    } else if line.ends_with(" arrives.") {
+      known.add(name)
+    } else if line.ends_with(" leaves.") {
+      known.swap_remove(name)
+    }
+  }
+}
+
+// Ed's game is nearly over, so that it often ends.
+test "between games, everyone has been told of everyone who's there" (steps: List<(Who, Step)>) {
+  now = Clock.monotonic()
+  var place = village_at_play(["ed"], 1), rolls = Map<Text, Set<Text>>()
+  for _ in 0..2 { place.act("ed", :pass, now) }
+  read_roll(edit rolls.get_or_insert("ed", Set()), place.news("ed"))
+
+  for (who, step) in steps {
+    place.take_step(who.name, step, now)
+    for name in place.roll() {
+      if place.level_of(name) is not none { continue }
+      edit known = rolls.get_or_insert(name, Set())
+      read_roll(edit known, place.news(name))
+      if place.play is none { expect known.has_all(Set.of<Text>(place.roll())) }
+    }
+  }
+}
