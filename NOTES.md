@@ -13,7 +13,7 @@
 5. My clue is true, and nobody is shown it, or the waterspout, before the fish fall.
 6. Nobody strings a net out of turn, above its poles, or through another net.
 7. A villager who leaves, dawdles or stops reading can't hold up the game.
-8. During a game, nothing that a watcher or an outsider does reaches a player. The exception is that
+8. Until the report, nothing that a watcher or an outsider does reaches a player. The exception is that
    everyone shares the 1,000 held seats, so one client can use them up.
 9. Only my key gets my seat and my clue, nobody else is shown it, and only the password gets a
    newcomer into a closed village.
@@ -54,7 +54,9 @@
 - A refused net doesn't cost the turn. After two minutes, the turn is passed for you.
 - If you leave, your nets stay up and can still win, but your turns are skipped.
 - Whoever joins during a game watches it with no clue, even under the name of a player who left.
-  Nobody else is told when a watcher arrives or leaves during a game.
+  Nobody else is told when a watcher arrives or leaves during a game. Straight after the report,
+  however the game ended, each watcher who's still there is announced to everyone else, in the order
+  that they joined. Those lines aren't part of the report that `rejoin` shows.
 - Equal catches share the win, and nobody wins with nothing.
 - Each `join` gets a new key of 12 random letters or digits, which is good until that villager leaves.
 - A player whose connection ends during their game, other than by `quit`, is cut off. They keep their

@@ -22,7 +22,8 @@ when your turn comes, and pick another spot if gull's net is in the way:
     pass
 
 `rules` explains the game, `help` lists the commands, `look` shows the map and your clue, and `quit`
-leaves. Nothing is saved.
+leaves. Nothing is saved. Whoever joins during a game watches it, and the others hear of their arrival
+straight after the report.
 
 ## Talking
 

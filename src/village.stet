@@ -608,6 +608,14 @@ fn Village.begin_turn(edit self, take playing: Game, now: MonotonicTime) {
 
   claim if not playing.is_over() { all_hear_of_turn(old @villagers, @villagers, playing) }
 
+  // Everyone hears the report, and then of each other watcher. The report is kept without those.
+  claim if playing.is_over() {
+    @last_report is some(last) and last.sent_at == now and every i, was in old @villagers {
+      @villagers[i].outbox
+        == with_arrivals(added(was.outbox, last.text), was.name, (old self).roll(), playing)
+    }
+  }
+
   if playing.burst() is some((burst, after)) {
     ending = """
       The waterspout bursts over {burst.eye.name()}, and it rains fish!
@@ -616,6 +624,7 @@ fn Village.begin_turn(edit self, take playing: Game, now: MonotonicTime) {
       Type start to play again.
       """
     @tell_everyone(ending)
+    @announce_watchers(playing)
     @last_report = Report { text: ending, sent_at: now }
     @play = none
     return
@@ -623,6 +632,25 @@ fn Village.begin_turn(edit self, take playing: Game, now: MonotonicTime) {
 
   for edit villager in @villagers { villager.outbox.add(turn_news(playing, villager.name)) }
   @play = Play { game: playing, turn_ends: now + turn_time }
+}
+
+fn Village.announce_watchers(edit self, finished: Game) {
+  claim all_hear_of_watchers(old @villagers, @villagers, (old self).roll(), finished)
+
+  names = @roll()
+  for done, name in names {
+    invariant all_hear_of_watchers(old @villagers, @villagers, names[..done], finished)
+
+    if not finished.has_player(name) { @tell_others(name, "{name} arrives.") }
+  }
+}
+
+fn Village.tell_others(edit self, name: Name, message: Str) {
+  claim others_hear(old @villagers, @villagers, name, message)
+
+  for edit villager in @villagers {
+    if villager.name != name { villager.outbox.add(message) }
+  }
 }
 
 fn Village.tell_everyone(edit self, message: Str) {
@@ -659,8 +687,8 @@ fn Village.see_off(edit self, name: Name) {
   @tell_everyone("{name} leaves.")
 }
 
-// Whether a game is under way without this person. Nobody is told when they come or go, or they
-// could bury a player in news.
+// Whether a game is under way without this person. Until it's over, nobody is told when they come
+// or go, or they could bury a player in news.
 fn Village.is_onlooker(self, name: Name) -> Bool { @play is not none and not @is_playing(name) }
 
 fn Village.roll(self) -> List<Name> { @villagers.map(villager => villager.name) }

@@ -97,6 +97,30 @@ test "watchers hear everyone, but players hear no watcher until the game is over
   expect place.news("ann") == "bob says: Bad luck\n"
 }
 
+type Finish = passing | dawdling | leaving | computer
+
+test "a watcher is announced however the game ends" {
+  now = Clock.monotonic()
+  finish = each(Finish.all)
+  var place = village_of(["ann"])
+  if finish is :computer { place.act("ann", :invite("gull", :easy), now) }
+  place.begin_game(Game.new(place.roll(), terraces(), 1), now)
+  for name in ["eve", "cy"] { place.admit(name) }
+
+  while place.play is some(play) {
+    match finish {
+      :dawdling => place.pass_if_overdue(play.turn_ends)
+      :leaving => place.leave("ann", now)
+      :passing | :computer => place.act("ann", :pass, now)
+    }
+
+    place.move_computer(now)
+  }
+
+  expect place.news("eve").ends_with("Type start to play again.\ncy arrives.\n")
+  expect place.news("cy").ends_with("Type start to play again.\neve arrives.\n")
+}
+
 test "a seat is held for 60 seconds exactly, whenever the village is next checked" {
   now = Clock.monotonic()
   var place = village_at_play(["ann", "bob"], 1)

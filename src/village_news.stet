@@ -51,6 +51,37 @@ spec fn onlookers_hear(before: [Villager], after: [Villager], playing: Game, mes
   }
 }
 
+spec fn others_hear(before: [Villager], after: [Villager], name: Name, message: Str) -> Bool {
+  opaque
+  after.size == before.size and every i, was in before {
+    after[i].is_same_but_for_news(was)
+      and after[i].outbox == if was.name == name { was.outbox } else { added(was.outbox, message) }
+  }
+}
+
+// Adds the arrival of each of these people in turn, apart from the players and the listener.
+spec fn with_arrivals(outbox: Outbox, listener: Name, names: [Name], finished: Game) -> Outbox {
+  name = names.last() else return outbox
+  earlier = with_arrivals(outbox, listener, names[..names.size - 1], finished)
+  if name == listener or finished.is_playing(name) {
+    earlier
+  } else {
+    added(earlier, "{name} arrives.")
+  }
+}
+
+spec fn all_hear_of_watchers(
+  before: [Villager],
+  after: [Villager],
+  names: [Name],
+  finished: Game,
+) -> Bool {
+  after.size == before.size and every i, was in before {
+    after[i].is_same_but_for_news(was)
+      and after[i].outbox == with_arrivals(was.outbox, was.name, names, finished)
+  }
+}
+
 spec fn all_hear_of_turn(before: [Villager], after: [Villager], playing: Game) -> Bool {
   opaque
   after.size == before.size and every i, was in before {
