@@ -971,6 +971,29 @@ test "a villager is heard five times in ten seconds, even if they rejoin" with s
   })
 }
 
+test "a watcher is told that no player heard them, after each message that's heard" with scenarios {
+  with_server(() => {
+    _ = send("ann", "join cove ann\nstart\n")
+    for name in ["eve", "cy"] { _ = enter(name) }
+    (line, warning) =
+      ("eve says: wait for me\n", "Only watchers heard that. Say it again after the game.\n")
+    expect send("eve", "say wait for me\n") == line + warning
+    expect receive("cy") == line and receive("ann") == ""
+    expect send("eve", "say wait for me\n".repeat(5)) == (line + warning).repeat(4) + too_fast
+    expect send("eve", "say\nsay café\nsay {"x".repeat(300)}\n")
+      == say_example + not_plain.repeat(2)
+    expect receive("cy") == line.repeat(4)
+
+    expect send("ann", "say nearly done\n") == "ann says: nearly done\n"
+    for name in ["eve", "cy"] { expect receive(name) == "ann says: nearly done\n" }
+
+    _ = send("ann", "pass\n".repeat(3))
+    for name in ["eve", "cy"] { _ = receive(name) }
+    expect send("cy", "say hello\n") == "cy says: hello\n"
+    for name in ["ann", "eve"] { expect receive(name) == "cy says: hello\n" }
+  })
+}
+
 test "refused messages don't count, and their text is checked before their pace" with scenarios {
   with_server(() => {
     gather(["ann"])
