@@ -165,19 +165,27 @@ spec fn Village.spares_players(self, was: Village, name: Name) -> Bool {
   }
 }
 
-// Everyone hears the line and it's counted, except that players don't hear a watcher. But a speaker
-// who has had five in ten seconds is only told so.
+// Everyone hears the line and it's counted, except that players don't hear a watcher. The speaker
+// is warned just if someone there didn't hear. But one who has had five in ten seconds is only told
+// so.
 spec fn Village.has_relayed(self, was: Village, name: Name, line: Str, now: MonotonicTime) -> Bool {
   if any speaker in was.villagers { speaker.name == name and speaker.pace.count_at(now) >= 5 } {
     one_hears(was.villagers, @villagers, name, "Give the others a chance to speak.")
   } else {
+    spec is_missed = any one in was.villagers { was.is_deaf_to(one.name, name) }
+    spec warning = "Only watchers heard that. Say it again after the game."
     @villagers.size == was.villagers.size and every i, one in was.villagers {
-      spec is_spared = was.is_playing(one.name) and not was.is_playing(name)
+      spec heard = if was.is_deaf_to(one.name, name) { one.outbox } else { added(one.outbox, line) }
       @villagers[i].has_same_place(one)
-        and @villagers[i].outbox == (if is_spared { one.outbox } else { added(one.outbox, line) })
+        and @villagers[i].outbox
+          == (if one.name == name and is_missed { added(heard, warning) } else { heard })
         and @villagers[i].pace == if one.name == name { recorded(one.pace, now) } else { one.pace }
     }
   }
+}
+
+spec fn Village.is_deaf_to(self, listener: Name, speaker: Name) -> Bool {
+  @is_playing(listener) and not @is_playing(speaker)
 }
 
 pub type JoinRefusal = needs_password | has_no_password | name_taken | village_full
