@@ -1,9 +1,7 @@
 # Notes
 
 ## Open questions about the spec
-- Should players hear a watcher's `say`? The ticket says that the village hears a message, but it
-  doesn't mention watchers, and rule 8 says that nothing a watcher does reaches a player. The rule is
-  kept, so during a game only the watchers hear it.
+None.
 
 ## Rules that must always hold
 1. Every fish ends in exactly one net or on the ground.
@@ -86,7 +84,8 @@
 - A hard computer averages at least 65 kg against a person who only passes. With an easy one seated
   too, it catches more than that one in at least 75% of games.
 - `say TEXT` works at any time. The village, with the speaker, hears "NAME says: TEXT" at once, in order
-  with its other news. During a game, only watchers hear a watcher, who isn't told so.
+  with its other news. During a game, only watchers hear a watcher, who alone is told so straight
+  after each message that's heard.
 - TEXT is the rest of the line as typed, without the spaces, tabs, carriage returns or form feeds at
   either end. It has 1 to 200 characters, from the space to `~`. What it says isn't checked, so a
   villager can bluff, or give away their own clue, their key or the password.

@@ -35,7 +35,8 @@ straight after the report.
   connection.
 - You can be heard five times in ten seconds. Refused messages don't count, and `rejoin` doesn't reset
   the count. Leaving and joining again does.
-- During a game, watchers hear everyone, but players don't hear watchers.
+- During a game, watchers hear everyone, but players don't hear watchers. A watcher is reminded of
+  that after each message.
 - Talk isn't kept, so you miss what's said while you're cut off. Computers neither talk nor listen.
 - Nothing checks what you say. You can bluff about your clue, but keep your key to yourself.
 
@@ -149,7 +150,8 @@ These rules are proved for every input. They share three gaps:
   player leave when it runs out is only tested.
 
 **Talk**
-- Everyone in the village is told a message, except that players don't hear a watcher.
+- Everyone in the village is told a message, except that players don't hear a watcher. The speaker
+  alone is then warned, exactly when someone there wasn't told it.
 - A well-formed message is refused exactly when its speaker has been heard five times in the past ten
   seconds. Only they hear the refusal, and it doesn't count. A drop or a `rejoin` keeps the count, but
   leaving and joining again resets it.

@@ -952,6 +952,7 @@ test "a stranger's message is checked before they're told to join" with scenario
 }
 
 const too_fast = "Give the others a chance to speak.\n"
+const only_watchers = "Only watchers heard that. Say it again after the game.\n"
 
 test "a villager is heard five times in ten seconds, even if they rejoin" with scenarios {
   with_server(() => {
@@ -975,11 +976,10 @@ test "a watcher is told that no player heard them, after each message that's hea
   with_server(() => {
     _ = send("ann", "join cove ann\nstart\n")
     for name in ["eve", "cy"] { _ = enter(name) }
-    (line, warning) =
-      ("eve says: wait for me\n", "Only watchers heard that. Say it again after the game.\n")
-    expect send("eve", "say wait for me\n") == line + warning
+    line = "eve says: wait for me\n"
+    expect send("eve", "say wait for me\n") == line + only_watchers
     expect receive("cy") == line and receive("ann") == ""
-    expect send("eve", "say wait for me\n".repeat(5)) == (line + warning).repeat(4) + too_fast
+    expect send("eve", "say wait for me\n".repeat(5)) == (line + only_watchers).repeat(4) + too_fast
     expect send("eve", "say\nsay café\nsay {"x".repeat(300)}\n")
       == say_example + not_plain.repeat(2)
     expect receive("cy") == line.repeat(4)
@@ -1015,7 +1015,7 @@ test "neither a new game nor a drop resets the count, and leaving ends a player'
     close("ann")
     expect send("ann", ann.rejoin_line + "say hi\n").ends_with(too_fast)
     _ = send("ann", "quit\n")
-    expect send("new", "join cove ann\nsay hi\n").ends_with("ann says: hi\n")
+    expect send("new", "join cove ann\nsay hi\n").ends_with("ann says: hi\n{only_watchers}")
     expect receive("bob").count("ann says: hi\n") == 5
   })
 }

@@ -588,11 +588,21 @@ fn Village.look(edit self, name: Name) {
 }
 
 fn Village.say(edit self, name: Name, message: Message, now: MonotonicTime) {
+  claim @has_relayed(old self, name, speech.quote(name, message), now)
+
+  // A game under way has a player who's here, so a watcher always goes unheard by someone.
+  prove if @play is some(play) {
+    play.game.player_to_move() is some(mover) and @has(mover) and @is_playing(mover)
+  }
+
   if not @may_speak(name, now) { return @tell(name, "Give the others a chance to speak.") }
 
   @count_message(name, now)
   line = speech.quote(name, message)
-  if @is_onlooker(name) { @tell_onlookers(line) } else { @tell_everyone(line) }
+  if not @is_onlooker(name) { return @tell_everyone(line) }
+
+  @tell_onlookers(line)
+  @tell(name, "Only watchers heard that. Say it again after the game.")
 }
 
 fn Village.may_speak(self, name: Name, now: MonotonicTime) -> Bool {

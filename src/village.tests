@@ -87,7 +87,8 @@ test "watchers hear everyone, but players hear no watcher until the game is over
   for name in ["bob", "cy"] { place.admit(name) }
   for name in place.roll() { _ = place.news(name) }
 
-  expect place.reply("bob", "say Try the north") == "bob says: Try the north\n"
+  expect place.reply("bob", "say Try the north")
+    == "bob says: Try the north\nOnly watchers heard that. Say it again after the game.\n"
   expect place.news("cy") == "bob says: Try the north\n" and place.news("ann") == ""
   expect place.reply("ann", "say Hello?") == "ann says: Hello?\n"
   for name in ["bob", "cy"] { expect place.news(name) == "ann says: Hello?\n" }
