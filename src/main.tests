@@ -118,6 +118,29 @@ test "only its password gets anyone into a closed village, until it vanishes" wi
   })
 }
 
+const closed_village = "This village is closed. Its password is the word after your name.\n"
+
+fn with_password_notice(open_welcome: Str) -> Text {
+  open_welcome.replace("If you're cut off", "{closed_village}If you're cut off")
+}
+
+test "every welcome to a closed village says that it's closed, and nothing else does"
+    with scenarios {
+  with_server(() => {
+    founding = send("mary", "join cove mary ann\n")
+    expect masked(founding) == greeting + with_password_notice(welcome("cove", "mary", "mary"))
+    expect masked(send("cy", "join bay cy\n")) == greeting + welcome("bay", "cy", "cy")
+
+    roll = "In the village: mary.\n{clear_sky}"
+    expect send("new", rejoin_line(founding) + "look\n")
+      == "{greeting}Welcome back, mary.\n{roll}{roll}"
+    if each(false, true) { _ = send("new", "start\n") }
+    expect masked(send("bob", "join cove bob ann\n"))
+      .ends_with("{closed_village}If you're cut off, type: rejoin cove bob KEY\n")
+    expect not receive("new").contains("closed")
+  })
+}
+
 test "the password outlasts its founder, and is asked for before there's any word of room"
     with scenarios {
   with_server(() => {
