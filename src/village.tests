@@ -7,7 +7,12 @@ import ./fish
 
 fn key_of(name: Name) -> Name { "keyof{name}" }
 
-fn Village.admit(edit self, name: Name) { @join(name, none, key_of(name), ConnectionId(0)) }
+const sample_password: Name = "kelp7"
+
+fn Village.admit(edit self, name: Name) {
+  password: Name? = if @password is none { none } else { sample_password }
+  @join(name, password, key_of(name), ConnectionId(0))
+}
 
 fn Village.come_back(edit self, name: Name, now: MonotonicTime) {
   @rejoin(name, key_of(name), ConnectionId(1), now)
@@ -437,6 +442,31 @@ test "between games, everyone has been told of everyone who's there" (steps: Lis
       edit known = rolls.get_or_insert(name, Set())
       read_roll(edit known, place.news(name))
       if place.play is none { expect known.has_all(Set.of<Text>(place.roll())) }
+    }
+  }
+}
+
+fn turns_away_strangers(take place: Village) -> Bool {
+  place.join("stranger", none, "key", ConnectionId(0)) catch refusal {
+    return refusal is :needs_password
+  }
+
+  false
+}
+
+test "a newcomer is told that a village is closed just if it would turn their friend away" (
+  is_closed: Bool,
+  steps: List<(Who, Step)>,
+) {
+  var place = Village.new("cove", if is_closed { sample_password } else { none })
+  for (who, step) in steps {
+    is_new = not place.roll().has(who.name)
+    place.take_step(who.name, step, Clock.monotonic())
+    for name in place.roll() {
+      news = place.news(name)
+      is_due = is_new and name == who.name and turns_away_strangers(place)
+      expect news.count("This village is closed.") == if is_due { 1 } else { 0 }
+      expect not news.contains(sample_password)
     }
   }
 }
