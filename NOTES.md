@@ -31,6 +31,8 @@ None.
   is ignored everywhere but in a message.
 - A village is closed if its founder gave a password, and otherwise open. It stays so until it
   vanishes. A password is never shown, and guesses at one aren't slowed down.
+- Every welcome by `join` to a closed village says that it's closed, just before the line with the key.
+  `rejoin` and `look` don't.
 - A village vanishes, with its computers and any game, when its last person leaves. Watchers and
   those with held seats count as people.
 - A closed village refuses a wrong or missing password, and an open one refuses any password. That

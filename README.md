@@ -57,7 +57,7 @@ recently invited computer. A village vanishes, with its computers, when its last
 ## Passwords, and coming back
 
 `join cove ann t7qk2vw9hd4mzr6x` founds a village with a password, which everyone else then has to
-give. It lasts until the village vanishes.
+give. Each welcome says that the village is closed, and it stays so until it vanishes.
 
 Each welcome ends with a line to keep, such as `rejoin cove ann 4k0x9qmw27ab`. If your connection
 ends during your game, or between games within ten seconds of the report, your seat is held for 60
@@ -190,8 +190,8 @@ These rules are proved for every input. They share three gaps:
 - The numbers for each mesh and each fish, and how many fish there are.
 - The wording of the maps, the clues and the report, and that a village sends the report of the
   game that was played. The report is compared word for word with a plain model.
-- That keys are random, that the welcome gives the right one, and what a returning player is shown,
-  including the last report.
+- That keys are random, that the welcome gives the right one and says if the village is closed, and
+  what a returning player is shown, including the last report.
 - That a village vanishes with its last person, the replies to `invite` and `dismiss`, and that no news
   is kept for a computer.
 - That a message is heard as it was typed, the refusals for its text, and that `look`, `join` and

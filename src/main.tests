@@ -778,7 +778,8 @@ test "between games, a person who can get in takes the latest computer's place" 
     stayers = "ann, gull (easy computer), tern (hard computer)"
     expect send("ann", "look\n") == "In the village: {stayers}, auk (easy computer).\n{clear_sky}"
 
-    expect masked(send("bob", "join bay bob kelp7\n")) == welcome("bay", "bob", "{stayers}, bob")
+    expect masked(send("bob", "join bay bob kelp7\n"))
+      == with_password_notice(welcome("bay", "bob", "{stayers}, bob"))
     expect receive("ann") == "auk leaves.\nbob arrives.\n"
 
     _ = send("ann", "start\n")

@@ -250,6 +250,10 @@ pub fn Village.join(edit self, name: Name, password: Name?, key: Name, connectio
     name,
     if @play is none { no_game } else { "A game is under way. You can watch, and play the next." },
   )
+  if @password is not none {
+    @tell(name, "This village is closed. Its password is the word after your name.")
+  }
+
   @tell(name, "If you're cut off, type: rejoin {@name} {name} {key}")
 }
 
