@@ -1,7 +1,8 @@
 # Notes
 
 ## Open questions about the spec
-None.
+- Should the `rules` command list the limits? The owner asked for four limits in "README.md and the
+  rules", which could mean that command or the rules below. For now both give them.
 
 ## Rules that must always hold
 1. Every fish ends in exactly one net or on the ground.
@@ -25,6 +26,13 @@ None.
 16. A message is always one line of plain characters under its speaker's own name, so it can't pass
     for the server's news or for someone else's words.
 17. No part of a line that's too long is ever obeyed or heard.
+
+The owner accepts these limits to them:
+- A full or overloaded server can slow a game, or refuse a player whose seat is held (7, 8 and 12).
+- Someone inside a village can flood watchers, or anyone between games, by leaving and joining or by
+  inviting and dismissing (8 protects only players).
+- Whoever says their key gives away their place (9).
+- A long message can wrap on a screen so that its end looks like news (16).
 
 ## Other rules
 - A name, of a player or a village, is 1 to 16 ASCII letters or digits, and so is a password. Case

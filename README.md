@@ -65,7 +65,9 @@ seconds, or until a new game starts. Typing that line on a new connection gets i
 on meanwhile. It also works while your old connection still seems alive, and closes that one. Between
 games, it shows the village's last report.
 
-The limits:
+## Limits
+
+- Whoever says their key gives away their place.
 - Passwords and keys travel unencrypted, so anyone who can watch the network can use them.
 - An open village is open to anyone, who can fill its places or take several clues.
 - Guesses at a password aren't slowed down. One connection can make 700,000 a second or more, which
@@ -74,7 +76,10 @@ The limits:
 - The server holds at most 1,000 seats, whoever they're for. Beyond that, a drop is a leaving at once.
   One client can use them all up.
 - One client can also take all of the server's connections. A full server refuses you even if it's
-  holding your seat, so a drop can then cost you the game.
+  holding your seat, so a drop can then cost you the game. An overloaded one can slow your game.
+- Someone inside a village can flood watchers, or anyone between games, by leaving and joining or by
+  inviting and dismissing. That can scroll a map away, or get a slow reader dropped.
+- A long message can wrap on your screen, so that its end looks like news.
 
 ## The game
 
@@ -157,8 +162,7 @@ These rules are proved for every input. They share three gaps:
   leaving and joining again resets it.
 - Talking leaves the game just as it was, including whose turn it is and when that runs out.
 - A message is one line of plain characters, whose first word is the speaker's name. That "says:" comes
-  next, which sets it apart from the server's news, is only tested. A long one can still wrap on your
-  screen, so that its end looks like a line of news.
+  next, which sets it apart from the server's news, is only tested. A long one can still wrap.
 - A message or a move in one village changes no other, nor what anyone there is told.
 
 **Computers**

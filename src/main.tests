@@ -79,6 +79,11 @@ test "the rules can be read before or after joining" with scenarios {
     expect before.contains("You get 3 turns of 120 seconds")
     expect before.contains("up to 2 squares from there, and thickest in the middle")
     expect before.contains("invite gull hard adds a computer") and before.contains("dismiss gull")
+    limits = before.cut_text("The limits:").1 else panic("no limits")
+    for words in ["overloaded server", "can wrap", "can flood", "says their key"] {
+      expect limits.contains(words)
+    }
+
     gather(["ann"])
     expect greeting + send("ann", "rules\n") == before
   })

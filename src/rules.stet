@@ -24,6 +24,13 @@ pub fn text() -> Text {
     and dismiss gull sends it away. An easy one strings at random, and a hard one
     plays to win. It has a clue of its own, and knows no more than you would.
     If the village is full between games, a computer makes way for a person.
+    The limits:
+      A full or overloaded server can slow a game, or refuse a player whose seat
+        is held.
+      A long message can wrap on your screen so that its end looks like news.
+      Someone inside a village can flood watchers, or anyone between games, by
+        leaving and joining or by inviting and dismissing.
+      Whoever says their key gives away their place.
     """
 }
 
