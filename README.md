@@ -139,8 +139,12 @@ These rules are proved for every input. They share three gaps:
 
 **Watchers, passwords and keys**
 - During a game, someone who isn't playing can join, leave, rejoin or type any command, and it
-  changes neither the game nor what any player is told. Other watchers hear only that person's
-  messages. This doesn't stop anyone from slowing the server, or using up its connections or held seats.
+  changes neither the game nor what any player is told before the report. Until then, other watchers
+  hear only that person's messages. This doesn't stop anyone from slowing the server, or using up its
+  connections or held seats.
+- Straight after a report, each villager is told of every other watcher who's there, once, and of nobody
+  else. That every way of ending a game leads to that, and that the watchers come in the order that they
+  joined, is only tested.
 - A newcomer gets in exactly when they have the right password, a free name and a place. The right
   password is the one that the village was founded with, or none if it has none. Between games, a
   computer's place will do.
