@@ -1,5 +1,6 @@
 // These tests run the real main on a simulated network and clock, so a wait takes no time and a
 // race can be repeated.
+import arrays
 import tasks
 import server/scenarios { Checkpoint, checkpoint, close, send_sigterm, wait, write_bytes }
 
@@ -18,9 +19,33 @@ fn send(connection: Str, text: Str) -> Text {
 fn receive(connection: Str) -> Text { send(connection, "") }
 
 // Each player's connection has their name.
-fn gather(names: [Str]) {
-  for name in names { expect send(name, "join cove {name}\n").contains("Welcome") }
-  for name in names { _ = receive(name) }
+data Player { name: Text, rejoin_line: Text }
+
+// These people join cove in turn, and read the news of each other's arrival.
+fn gather<n>(names: [Str; n]) -> [Player; n] {
+  players = arrays.map(names, name => {
+    heard = send(name, "join cove {name}\n")
+    expect heard.contains("Welcome")
+    Player { name, rejoin_line: rejoin_line(heard) }
+  })
+
+  for name in names[..n - 1] { _ = receive(name) }
+  players
+}
+
+// Starts a game for the people who were gathered, and returns them in their order of play.
+fn start_game<n>(take players: [Player; n]) -> [Player; n] {
+  starter = players[0].name
+  opening = send(starter, "start\n")
+  listed = opening.cut_text("Order of play: ").1 else panic("no game in: {opening}")
+  order = listed.cut('.').0.split_text(", ")
+  players.sort_by(player => order.find(player.name) else panic("{player.name} has no seat"))
+  for seat, player in players {
+    heard = if player.name == starter { opening } else { receive(player.name) }
+    expect heard.contains("Your turn (1 of 3)") == (seat == 0)
+  }
+
+  players
 }
 
 // The line that a welcome ends by telling its villager to type.
@@ -68,7 +93,7 @@ test "a mistake is explained, and the connection stays open" with scenarios {
       expect send("ann", "{line}\n") == "Join a village first, like this: join cove ann\n"
     }
 
-    gather(["ann"])
+    _ = gather(["ann"])
     expect send("ann", "dance\n\njoin bay ann\n") == "{advice}You're already in a village.\n"
   })
 }
@@ -84,14 +109,14 @@ test "the rules can be read before or after joining" with scenarios {
       expect limits.contains(words)
     }
 
-    gather(["ann"])
+    _ = gather(["ann"])
     expect greeting + send("ann", "rules\n") == before
   })
 }
 
 test "a name is free again once its connection drops" with scenarios {
   with_server(() => {
-    gather(["ann", "bob"])
+    _ = gather(["ann", "bob"])
     expect send("other", "join cove ann\n").ends_with("has that name. Pick another.\n")
     close("ann")
     expect receive("bob") == "ann leaves.\n"
@@ -116,7 +141,7 @@ test "only its password gets anyone into a closed village, until it vanishes" wi
     expect not (founding + entering).lower_ascii().contains("kelp7")
     for name in ["ann", "bob"] { expect write_bytes(name, "quit\n", 1s).is_closed() }
 
-    gather(["cy"])
+    _ = gather(["cy"])
     expect send("di", "join cove di kelp7\n") == "{greeting}That village has no password.\n"
     expect receive("cy") == ""
     expect send("di", "join cove di\n").starts_with("Welcome, di. In the village: cy, di.\n")
@@ -172,49 +197,30 @@ test "when three found a village at once, only one of their passwords counts" wi
 
 test "when three ask for the last place at once, one gets it" with scenarios {
   with_server(() => {
-    gather(["ann", "bob", "cy"])
+    _ = gather(["ann", "bob", "cy"])
     replies = simulate(only: [], () => tasks.map_index(3, i => send("p{i}", "join cove p{i}\n")))
     expect replies.count(reply => reply.contains("Welcome")) == 1
     expect replies.count(reply => reply.contains("That village is full.")) == 2
   })
 }
 
-data Player { name: Text, rejoin_line: Text }
-
-fn enter(name: Str) -> Player {
-  Player { name, rejoin_line: rejoin_line(send(name, "join cove {name}\n")) }
-}
-
-// Starts a game for ann and bob, and returns them in their order of play.
-fn seat_players() -> (Player, Player) {
-  (ann, bob) = (enter("ann"), enter("bob"))
-  is_ann_first = send("ann", "start\n").contains("Your turn (1 of 3)")
-  expect receive("bob").contains("Your turn (1 of 3)") != is_ann_first
-  if is_ann_first { (ann, bob) } else { (bob, ann) }
-}
-
-fn start_game() -> (Text, Text) {
-  (first, second) = seat_players()
-  (first.name, second.name)
-}
-
 test "two players take their turns, get the same report, and play again" with scenarios {
   with_server(() => {
-    (first, second) = start_game()
-    expect send(first, "net c3 f7 wide 1\n")
-      == "Up goes net 1 ({first}, wide, C3-F7, height 1).\nIt's {second}'s turn (1 of 3).\n"
-    expect send(first, "pass\n") == "It isn't your turn.\n"
-    for name in [second, first, second, first] {
+    [first, second] = start_game(gather(["ann", "bob"]))
+    expect send(first.name, "net c3 f7 wide 1\n")
+      == "Up goes net 1 ({first.name}, wide, C3-F7, height 1).\nIt's {second.name}'s turn (1 of 3).\n"
+    expect send(first.name, "pass\n") == "It isn't your turn.\n"
+    for name in [second.name, first.name, second.name, first.name] {
       _ = receive(name)
       expect send(name, "pass\n").starts_with("{name} passes.\n")
     }
 
-    expect receive(second).contains("Your turn (3 of 3)")
-    ending = send(second, "pass\n")
-    expect ending.starts_with("{second} passes.\nThe waterspout bursts over ")
-    expect ending.contains("net 1 ({first}, wide, C3-F7, height 1) takes ")
-    expect receive(first) == ending
-    expect send(first, "start\n").starts_with("A waterspout is coming!")
+    expect receive(second.name).contains("Your turn (3 of 3)")
+    ending = send(second.name, "pass\n")
+    expect ending.starts_with("{second.name} passes.\nThe waterspout bursts over ")
+    expect ending.contains("net 1 ({first.name}, wide, C3-F7, height 1) takes ")
+    expect receive(first.name) == ending
+    expect send(first.name, "start\n").starts_with("A waterspout is coming!")
   })
 }
 
@@ -227,8 +233,8 @@ fn suspects_in(text: Str) -> List<Text> {
 
 test "each connection gets its own clue and no other, and they all come true" with scenarios {
   with_server(() => {
-    players: List<Str> = ["ann", "bob", "cy", "di"]
-    gather(players)
+    players = ["ann", "bob", "cy", "di"]
+    _ = gather(players)
     _ = write_bytes("ann", "start\n", 0s)
     clues = players.map(name => suspects_in(receive(name)))
     expect Set.of(clues).size == 4
@@ -247,8 +253,8 @@ test "each connection gets its own clue and no other, and they all come true" wi
 
 test "when everyone starts at once, there's one game" with scenarios {
   with_server(() => {
-    players: List<Str> = ["ann", "bob", "cy"]
-    gather(players)
+    players = ["ann", "bob", "cy"]
+    _ = gather(players)
     replies = simulate(only: [], () => tasks.map(players, name => send(name, "start\n")))
     heard = List.filled_by(3, i => replies[i] + receive(players[i]))
     expect heard.all(text => text.count("A waterspout is coming!") == 1)
@@ -259,21 +265,22 @@ test "when everyone starts at once, there's one game" with scenarios {
 test "when both players want the same spot at once, the one whose turn it is gets it"
     with scenarios {
   with_server(() => {
-    (first, second) = start_game()
+    [first, second] = start_game(gather(["ann", "bob"]))
     _ = simulate(
       only: [],
-      () => tasks.map([first, second], name => send(name, "net c3 d4 small 1\n")),
+      () => tasks.map([first.name, second.name], name => send(name, "net c3 d4 small 1\n")),
     )
-    _ = receive(second)
-    seen = send(second, "look\n")
-    expect seen.contains("net 1 ({first}, small, C3-D4, height 1)") and not seen.contains("net 2")
+    _ = receive(second.name)
+    seen = send(second.name, "look\n")
+    expect seen.contains("net 1 ({first.name}, small, C3-D4, height 1)")
+      and not seen.contains("net 2")
     expect seen.contains("Your turn (1 of 3)")
   })
 }
 
 test "a player who quits hands the turn on at once" with scenarios {
   with_server(() => {
-    (first, second) = seat_players()
+    [first, second] = start_game(gather(["ann", "bob"]))
     _ = send(first.name, "quit\n")
     heard = receive(second.name)
     expect heard.starts_with("{first.name} leaves.\n") and heard.contains("Your turn (1 of 3)")
@@ -286,7 +293,7 @@ const rejoined_elsewhere = "You've rejoined elsewhere. Goodbye.\n"
 
 test "a player's own key takes over from a connection that still seems alive" with scenarios {
   with_server(() => {
-    (first, second) = seat_players()
+    [first, second] = start_game(gather(["ann", "bob"]))
     (name, key) = (first.name, key_in(first.rejoin_line))
     seen = send(name, "look\n")
     expect receive("new") == greeting
@@ -333,7 +340,7 @@ test "a key works between games and needs no password, until its villager leaves
 
 test "an old connection's lines don't count, even once its name is someone else's" with scenarios {
   with_server(() => {
-    ann = enter("ann")
+    [ann] = gather(["ann"])
 
     // Her socket is full, so the server has yet to read her last two lines.
     _ = write_bytes("ann", "rules\n".repeat(200) + "start\nquit\n", 0s)
@@ -347,7 +354,7 @@ test "an old connection's lines don't count, even once its name is someone else'
 
 test "when three rejoin with one key at once, one is left with the seat" with scenarios {
   with_server(() => {
-    (first, second) = seat_players()
+    [first, second] = start_game(gather(["ann", "bob"]))
     replies = simulate(only: [], () => tasks.map_index(3, i => send("p{i}", first.rejoin_line)))
     heard = List.filled_by(3, i => replies[i] + receive("p{i}"))
     expect heard.count(text => text.contains(rejoined_elsewhere)) == 2
@@ -365,7 +372,7 @@ fn wait_until(since: Checkpoint, elapsed: Duration) {
 
 test "a player who's cut off comes back to the same clue, and the same deadline" with scenarios {
   with_server(() => {
-    (first, second) = seat_players()
+    [first, second] = start_game(gather(["ann", "bob"]))
     turn_began = checkpoint()
     seen = send(first.name, "look\n")
     expect seen.contains("Your clue") and seen.contains("Your turn (1 of 3).")
@@ -390,7 +397,7 @@ test "a player who's cut off comes back to the same clue, and the same deadline"
 test "a player who doesn't come back leaves after 60 seconds, and hands the turn on"
     with scenarios {
   with_server(() => {
-    (first, second) = seat_players()
+    [first, second] = start_game(gather(["ann", "bob"]))
     close(first.name)
     wait(58s)
     expect receive(second.name) == ""
@@ -407,7 +414,7 @@ test "a player who doesn't come back leaves after 60 seconds, and hands the turn
 
 test "a return that races the 60 seconds either keeps the seat or loses it" with scenarios {
   with_server(() => {
-    (first, second) = seat_players()
+    [first, second] = start_game(gather(["ann", "bob"]))
     close(first.name)
     wait(59s + 250ms * each(0..10))
     is_back = send("new", first.rejoin_line).contains("Welcome back")
@@ -418,7 +425,7 @@ test "a return that races the 60 seconds either keeps the seat or loses it" with
 
 test "a cut-off player's turn runs out as usual" with scenarios {
   with_server(() => {
-    (first, second) = seat_players()
+    [first, second] = start_game(gather(["ann", "bob"]))
     wait(100s)
     close(first.name)
     wait(25s)
@@ -430,22 +437,22 @@ test "a cut-off player's turn runs out as usual" with scenarios {
 
 test "a watcher can take over their own connection, but leaves at once if it drops" with scenarios {
   with_server(() => {
-    (first, second) = start_game()
-    cy = enter("cy")
+    [first, second] = start_game(gather(["ann", "bob"]))
+    [cy] = gather(["cy"])
     seen = send("cy", "look\n")
     expect send("new", cy.rejoin_line) == "{greeting}Welcome back, cy.\n{seen}"
     close("new")
-    expect receive(first) == "" and receive(second) == ""
+    expect receive(first.name) == "" and receive(second.name) == ""
     expect send("new", cy.rejoin_line) == greeting + no_place
   })
 }
 
 test "the watchers who are still there are announced after the report, once" with scenarios {
   with_server(() => {
-    (ann, _) = (enter("ann"), enter("bob"))
+    [ann, _] = gather(["ann", "bob"])
     _ = send("ann", "start\n")
     _ = send("di", "join cove di\nquit\n")
-    _ = enter("eve")
+    _ = gather(["eve"])
     expect receive("ann") == ""
     _ = send("bob", "quit\n")
     expect receive("ann").starts_with("bob leaves.\n")
@@ -479,7 +486,7 @@ fn finish_without(first: Player, second: Player) -> Text {
 
 test "a player who was cut off when the fish fell gets the report" with scenarios {
   with_server(() => {
-    (first, second) = seat_players()
+    [first, second] = start_game(gather(["ann", "bob"]))
     report = finish_without(first, second).trim_prefix("{second.name} passes.\n")
     expect report.starts_with("The waterspout bursts over ")
     wait(20s)
@@ -497,7 +504,7 @@ test "a player who was cut off when the fish fell gets the report" with scenario
 
 test "between games, rejoin shows the last report, even if no drop was noticed" with scenarios {
   with_server(() => {
-    line = enter("ann").rejoin_line
+    line = gather(["ann"])[0].rejoin_line
     (welcome_back, roll) = ("{greeting}Welcome back, ann.\n", "In the village: ann.\n{clear_sky}")
     expect send("early", line) == welcome_back + roll
 
@@ -517,7 +524,7 @@ test "between games, rejoin shows the last report, even if no drop was noticed" 
 
 test "a new game starts without anyone who's still cut off" with scenarios {
   with_server(() => {
-    (first, second) = seat_players()
+    [first, second] = start_game(gather(["ann", "bob"]))
     _ = finish_without(first, second)
     expect send(second.name, "start\n")
       .starts_with("{first.name} leaves.\nA waterspout is coming! Order of play: {second.name}.\n")
@@ -549,7 +556,7 @@ type Sequel = comes_back | stays_away | new_game
 
 test "a player who's cut off just after the report keeps their place" with scenarios {
   with_server(() => {
-    (_, bob) = (enter("ann"), enter("bob"))
+    [_, bob] = gather(["ann", "bob"])
     report = pass_to_report(["ann", "bob"])
     close("bob")
     dropped = checkpoint()
@@ -581,7 +588,7 @@ test "a player who's cut off just after the report keeps their place" with scena
 
 test "a village's only person finds its computer still there after such a drop" with scenarios {
   with_server(() => {
-    ann = enter("ann")
+    [ann] = gather(["ann"])
     _ = send("ann", "invite gull easy\n")
     report = pass_to_report(["ann"])
     close("ann")
@@ -593,7 +600,7 @@ test "a village's only person finds its computer still there after such a drop" 
 
 test "a quit just after the report is a leaving at once, and so is a later drop" with scenarios {
   with_server(() => {
-    (_, bob, cy) = (enter("ann"), enter("bob"), enter("cy"))
+    [_, bob, cy] = gather(["ann", "bob", "cy"])
     _ = pass_to_report(["ann", "bob", "cy"])
     _ = send("bob", "quit\n")
     expect receive("ann") == "bob leaves.\n"
@@ -625,25 +632,26 @@ test "a village lasts, password and all, while its only player is cut off" with 
 
 test "a player has two minutes, which looking and mistakes don't extend" with scenarios {
   with_server(() => {
-    (first, second) = start_game()
+    [first, second] = start_game(gather(["ann", "bob"]))
     wait(110s)
-    expect send(first, "look\nnet a1 a1 wide\n").ends_with("A net needs two different rooftops.\n")
+    expect send(first.name, "look\nnet a1 a1 wide\n")
+      .ends_with("A net needs two different rooftops.\n")
     wait(10s)
-    expect receive(first)
-      == "{first} is out of time.\n{first} passes.\nIt's {second}'s turn (1 of 3).\n"
+    expect receive(first.name)
+      == "{first.name} is out of time.\n{first.name} passes.\nIt's {second.name}'s turn (1 of 3).\n"
 
     wait(110s)
-    expect send(second, "pass\n").contains("Your turn (1 of 3)")
+    expect send(second.name, "pass\n").contains("Your turn (1 of 3)")
     wait(110s)
-    expect not receive(first).contains("out of time")
+    expect not receive(first.name).contains("out of time")
   })
 }
 
 test "a game that nobody plays ends by itself, and then the clock stops" with scenarios {
   with_server(() => {
-    (first, _) = start_game()
+    [first, _] = start_game(gather(["ann", "bob"]))
     wait(20m)
-    heard = receive(first)
+    heard = receive(first.name)
     expect heard.count("is out of time") == 6
     expect heard.ends_with("The gulls win.\nType start to play again.\n")
   })
@@ -651,24 +659,24 @@ test "a game that nobody plays ends by itself, and then the clock stops" with sc
 
 test "a player who stops reading doesn't hold up the others" with scenarios {
   with_server(() => {
-    (first, second) = start_game()
+    [first, second] = start_game(gather(["ann", "bob"]))
 
     // The first player asks for far more maps than a socket holds, and reads none of them. They're
     // cut off after a minute, and leave after another.
-    _ = write_bytes(first, "pass\n" + "look\n".repeat(500), 0s)
+    _ = write_bytes(first.name, "pass\n" + "look\n".repeat(500), 0s)
     wait(30s)
-    _ = send(second, "pass\n")
+    _ = send(second.name, "pass\n")
     wait(85s)
-    expect receive(second) == ""
+    expect receive(second.name) == ""
     wait(10s)
-    expect receive(second).starts_with("{first} leaves.\n")
-    expect send(second, "look\n").contains("Your turn (2 of 3)")
+    expect receive(second.name).starts_with("{first.name} leaves.\n")
+    expect send(second.name, "look\n").contains("Your turn (2 of 3)")
   })
 }
 
 test "a villager who falls 32 KB behind on the news is dropped" with scenarios {
   with_server(() => {
-    gather(["ann", "bob"])
+    _ = gather(["ann", "bob"])
 
     // Bob's socket is full, so the news of all these games piles up, well within his minute.
     _ = write_bytes("bob", "rules\n".repeat(100), 0s)
@@ -685,33 +693,33 @@ test "a villager who falls 32 KB behind on the news is dropped" with scenarios {
 // News of this many visits would fill a scene's socket and then an outbox.
 test "a watcher who keeps coming and going can't get a slow reader thrown out" with scenarios {
   with_server(() => {
-    (first, second) = start_game()
+    [first, second] = start_game(gather(["ann", "bob"]))
     for _ in 0..2500 {
       _ = write_bytes("guest", "join cove mallorymallory12\nquit\n", 1ms)
       close("guest")
     }
 
     expect receive("ann") == "" and receive("bob") == ""
-    for name in [first, second, first, second, first, second] {
-      expect send(name, "pass\n").contains("{name} passes.\n")
+    for player in [first, second, first, second, first, second] {
+      expect send(player.name, "pass\n").contains("{player.name} passes.\n")
     }
 
-    expect receive(first).ends_with("Type start to play again.\n")
-    gather(["cy"])
+    expect receive(first.name).ends_with("Type start to play again.\n")
+    _ = gather(["cy"])
     for name in ["ann", "bob"] { expect receive(name) == "cy arrives.\n" }
   })
 }
 
 test "a player who stops in mid-line loses their turns, and later their connection" with scenarios {
   with_server(() => {
-    (first, second) = start_game()
-    expect send(first, "net c3") == ""
+    [first, second] = start_game(gather(["ann", "bob"]))
+    expect send(first.name, "net c3") == ""
     wait(2m)
-    expect receive(second).starts_with("{first} is out of time.\n")
+    expect receive(second.name).starts_with("{first.name} is out of time.\n")
     wait(8m + 50s)
-    expect not receive(second).contains("leaves")
+    expect not receive(second.name).contains("leaves")
     wait(10s)
-    expect receive(second).contains("{first} leaves.\n")
+    expect receive(second.name).contains("{first.name} leaves.\n")
   })
 }
 
@@ -728,11 +736,11 @@ test "every village keeps its own time" with scenarios {
 
 test "a move that races the deadline ends just the one turn" with scenarios {
   with_server(() => {
-    (first, second) = start_game()
+    [first, second] = start_game(gather(["ann", "bob"]))
     wait(119s + 100ms * each(0..20))
-    _ = send(first, "net c3 d4 small 1\n")
+    _ = send(first.name, "net c3 d4 small 1\n")
     wait(5s)
-    heard = receive(second)
+    heard = receive(second.name)
     expect heard.count("Up goes") + heard.count("is out of time") == 1
     expect heard.ends_with("Your turn (1 of 3). Type net ROOF ROOF wide|small [HEIGHT], or pass.\n")
   })
@@ -740,7 +748,7 @@ test "a move that races the deadline ends just the one turn" with scenarios {
 
 test "anyone may invite or dismiss a computer, and only they hear a refusal" with scenarios {
   with_server(() => {
-    gather(["ann", "bob"])
+    _ = gather(["ann", "bob"])
     expect send("ann", "invite Gull HARD\n") == "gull (hard computer) arrives.\n"
     expect receive("bob") == "gull (hard computer) arrives.\n"
     expect send("ann", "look\n") == "In the village: ann, bob, gull (hard computer).\n{clear_sky}"
@@ -765,8 +773,8 @@ test "anyone may invite or dismiss a computer, and only they hear a refusal" wit
 
 test "when three invite a computer to the last place at once, one arrives" with scenarios {
   with_server(() => {
-    hosts: List<Str> = ["ann", "bob", "cy"]
-    gather(hosts)
+    hosts = ["ann", "bob", "cy"]
+    _ = gather(hosts)
     replies =
       simulate(only: [], () => tasks.map(hosts, name => send(name, "invite {name}2 easy\n")))
     heard = List.filled_by(3, i => replies[i] + receive(hosts[i]))
@@ -920,7 +928,7 @@ test "computers don't keep a village alive" with scenarios {
 
 test "a message reaches its own village as it was typed, and no other" with scenarios {
   with_server(() => {
-    gather(["ann", "bob"])
+    _ = gather(["ann", "bob"])
     _ = send("cy", "join bay cy\n")
     expect receive("stranger") == greeting
     expect send("ann", "SAY   Wait for  Di, OK?  \n") == "ann says: Wait for  Di, OK?\n"
@@ -933,21 +941,21 @@ test "a message reaches its own village as it was typed, and no other" with scen
 
 test "talking neither ends a turn nor extends it" with scenarios {
   with_server(() => {
-    (first, second) = start_game()
+    [first, second] = start_game(gather(["ann", "bob"]))
     turn_began = checkpoint()
-    seen = send(first, "look\n")
-    (bluff, retort) = ("{second} says: It's in the north\n", "{first} says: pass\n")
-    expect send(second, "say It's in the north\n") == bluff
-    expect send(first, "say pass\n") == bluff + retort
-    expect receive(second) == retort
-    expect send(first, "look\n") == seen and seen.contains("Your turn (1 of 3).")
+    seen = send(first.name, "look\n")
+    (bluff, retort) = ("{second.name} says: It's in the north\n", "{first.name} says: pass\n")
+    expect send(second.name, "say It's in the north\n") == bluff
+    expect send(first.name, "say pass\n") == bluff + retort
+    expect receive(second.name) == retort
+    expect send(first.name, "look\n") == seen and seen.contains("Your turn (1 of 3).")
 
     wait_until(turn_began, 100s)
-    expect send(first, "say Hmm\n") == "{first} says: Hmm\n"
+    expect send(first.name, "say Hmm\n") == "{first.name} says: Hmm\n"
     wait_until(turn_began, 118s)
-    expect receive(second) == "{first} says: Hmm\n"
+    expect receive(second.name) == "{first.name} says: Hmm\n"
     wait_until(turn_began, 121s)
-    expect receive(second).starts_with("{first} is out of time.\n")
+    expect receive(second.name).starts_with("{first.name} is out of time.\n")
   })
 }
 
@@ -956,7 +964,7 @@ const not_plain = "A message has 1 to 200 plain characters.\n"
 
 test "only its sender hears of a message that's empty, too long or not plain" with scenarios {
   with_server(() => {
-    gather(["ann", "bob"])
+    _ = gather(["ann", "bob"])
     expect send("ann", "say\nsay   \n") == say_example.repeat(2)
     for text in ["x".repeat(201), "café", "a\tb", "a\u{1b}b", "a\rb"] {
       expect send("ann", "say {text}\n") == not_plain
@@ -985,8 +993,7 @@ const only_watchers = "Only watchers heard that. Say it again after the game.\n"
 
 test "a villager is heard five times in ten seconds, even if they rejoin" with scenarios {
   with_server(() => {
-    (ann, _) = (enter("ann"), enter("bob"))
-    _ = receive("ann")
+    [ann, _] = gather(["ann", "bob"])
     began = checkpoint()
     five = List.filled_by(5, i => "ann says: {i + 1}\n").join("")
     expect send("ann", "say 1\nsay 2\nsay 3\nsay 4\nsay 5\nsay 6\n") == five + too_fast
@@ -1004,7 +1011,7 @@ test "a villager is heard five times in ten seconds, even if they rejoin" with s
 test "a watcher is told that no player heard them, after each message that's heard" with scenarios {
   with_server(() => {
     _ = send("ann", "join cove ann\nstart\n")
-    for name in ["eve", "cy"] { _ = enter(name) }
+    for name in ["eve", "cy"] { _ = gather([name]) }
     line = "eve says: wait for me\n"
     expect send("eve", "say wait for me\n") == line + only_watchers
     expect receive("cy") == line and receive("ann") == ""
@@ -1025,7 +1032,7 @@ test "a watcher is told that no player heard them, after each message that's hea
 
 test "refused messages don't count, and their text is checked before their pace" with scenarios {
   with_server(() => {
-    gather(["ann"])
+    _ = gather(["ann"])
     began = checkpoint()
     (five, heard) = ("say hi\n".repeat(5), "ann says: hi\n".repeat(5))
     expect send("ann", "say\nsay café\n{five}") == say_example + not_plain + heard
@@ -1039,7 +1046,7 @@ test "refused messages don't count, and their text is checked before their pace"
 test "neither a new game nor a drop resets the count, and leaving ends a player's voice"
     with scenarios {
   with_server(() => {
-    (ann, _) = (enter("ann"), enter("bob"))
+    [ann, _] = gather(["ann", "bob"])
     expect send("ann", "say hi\n".repeat(5) + "start\nsay hi\n").ends_with(too_fast)
     close("ann")
     expect send("ann", ann.rejoin_line + "say hi\n").ends_with(too_fast)
@@ -1051,7 +1058,7 @@ test "neither a new game nor a drop resets the count, and leaving ends a player'
 
 test "when two connections talk under one key at once, five messages get through" with scenarios {
   with_server(() => {
-    (ann, _) = (enter("ann"), enter("bob"))
+    [ann, _] = gather(["ann", "bob"])
     flood = "say hi\n".repeat(6)
     (names, lines) = (["ann", "new"], [flood, ann.rejoin_line + flood])
     _ = simulate(only: [], () => tasks.map_index(2, i => send(names[i], lines[i])))
@@ -1062,7 +1069,7 @@ test "when two connections talk under one key at once, five messages get through
 test "talk isn't kept for someone who's cut off or comes later, and a computer ignores it"
     with scenarios {
   with_server(() => {
-    (_, bob) = (enter("ann"), enter("bob"))
+    [_, bob] = gather(["ann", "bob"])
     var heard = send("ann", "invite gull hard\nstart\n")
     close("bob")
     expect send("ann", "say Still there?\n") == "ann says: Still there?\n"
@@ -1089,8 +1096,8 @@ test "talk isn't kept for someone who's cut off or comes later, and a computer i
 
 test "when everyone talks and moves at once, they all hear it in one order" with scenarios {
   with_server(() => {
-    (first, second) = start_game()
-    names: List<Str> = [first, second]
+    [first, second] = start_game(gather(["ann", "bob"]))
+    names: List<Str> = [first.name, second.name]
     lines: List<Str> = ["say before\npass\nsay after\n", "say one\nsay two\nsay three\n"]
     replies = simulate(only: [], () => tasks.map_index(2, i => send(names[i], lines[i])))
     heard = List.filled_by(2, i => {
@@ -1100,17 +1107,17 @@ test "when everyone talks and moves at once, they all hear it in one order" with
     })
 
     expect heard[0] == heard[1]
-    expect heard[0].filter(line => line.starts_with(first))
-      == ["{first} says: before", "{first} passes.", "{first} says: after"]
-    expect heard[0].filter(line => line.starts_with(second))
-      == ["{second} says: one", "{second} says: two", "{second} says: three"]
+    expect heard[0].filter(line => line.starts_with(first.name))
+      == ["{first.name} says: before", "{first.name} passes.", "{first.name} says: after"]
+    expect heard[0].filter(line => line.starts_with(second.name))
+      == ["{second.name} says: one", "{second.name} says: two", "{second.name} says: three"]
   })
 }
 
 test "a line may have 256 bytes, and no more" with scenarios {
   with_server(() => {
     has_joined = each(false, true)
-    if has_joined { gather(["ann"]) } else { _ = receive("ann") }
+    if has_joined { _ = gather(["ann"]) } else { _ = receive("ann") }
     expect send("ann", "help".pad_end(256) + each("", "\r")) == ""
     expect send("ann", "\n").starts_with("Commands:\n")
 
@@ -1127,8 +1134,7 @@ const not_a_command = "That isn't a command. Type help to see them.\n"
 
 test "a pasted paragraph is refused, and costs neither a place nor a message" with scenarios {
   with_server(() => {
-    (ann, _) = (enter("ann"), enter("bob"))
-    _ = receive("ann")
+    [ann, _] = gather(["ann", "bob"])
     for size in [253, 100_000] { expect send("ann", "say {"x".repeat(size)}\n") == not_plain }
     expect send("ann", "x".repeat(257) + "\n") == too_long
     expect send("ann", "x".repeat(256) + "\n") == not_a_command
@@ -1143,7 +1149,7 @@ test "a pasted paragraph is refused, and costs neither a place nor a message" wi
 
 test "neither end of a line that's too long is obeyed, even if it's never finished" with scenarios {
   with_server(() => {
-    (first, second) = seat_players()
+    [first, second] = start_game(gather(["ann", "bob"]))
     seen = send(first.name, "look\n")
     expect seen.contains("Your clue") and seen.contains("Your turn (1 of 3).")
     spaces = " ".repeat(300)
@@ -1186,13 +1192,13 @@ test "whatever a long line holds, its sender gets one refusal and nothing else h
   at = min(split, sent.size - 1)
 
   with_server(() => {
-    if not is_in_game { gather(["ann", "bob"]) }
-    (sender, other) = if is_in_game { start_game() } else { ("ann", "bob") }
-    seen = send(sender, "look\n")
-    expect write_bytes(sender, sent[..at], 1s).bytes().is_empty()
-    expect write_bytes(sender, sent[at..], 1s).bytes().utf8_lossy()
+    villagers = gather(["ann", "bob"])
+    [sender, other] = if is_in_game { start_game(villagers) } else { villagers }
+    seen = send(sender.name, "look\n")
+    expect write_bytes(sender.name, sent[..at], 1s).bytes().is_empty()
+    expect write_bytes(sender.name, sent[at..], 1s).bytes().utf8_lossy()
       == if is_message { not_plain } else { too_long }
-    expect send(sender, "look\n") == seen and receive(other) == ""
+    expect send(sender.name, "look\n") == seen and receive(other.name) == ""
   })
 }
 
@@ -1200,8 +1206,7 @@ type Interruption = ending | takeover | silence | shutdown
 
 test "a line that's half sent holds nothing up, however long it is" with scenarios {
   with_server(() => {
-    (ann, _) = (enter("ann"), enter("bob"))
-    _ = receive("ann")
+    [ann, _] = gather(["ann", "bob"])
     expect send("ann", "x".repeat(each(1, 256, 257, 258, 100_000))) == ""
     _ = send("bob", "say hi\n")
     expect receive("ann") == "bob says: hi\n"
@@ -1238,7 +1243,7 @@ test "a stranger can quit" with scenarios {
 
 test "a villager who quits still gets the news that came before" with scenarios {
   with_server(() => {
-    gather(["ann"])
+    _ = gather(["ann"])
 
     // The last of these replies fills her socket, so the server has yet to read her quit.
     reply_count = (64 << 10) / send("ann", "rules\n").size + 1
@@ -1260,14 +1265,14 @@ test "an endless line ends a stranger's connection" with scenarios {
 
 test "a silent stranger is dropped, but a villager may wait for friends" with scenarios {
   with_server(() => {
-    gather(["ann"])
+    _ = gather(["ann"])
     expect receive("stranger") == greeting
     wait(590s)
     expect receive("stranger") == ""
     wait(20s)
     expect receive("stranger") == "You've been silent too long. Goodbye.\n"
     wait(1h)
-    gather(["bob"])
+    _ = gather(["bob"])
     expect receive("ann") == "bob arrives.\n"
   })
 }
@@ -1290,7 +1295,7 @@ fn serve_two_connections() -> u8 {
 
 test "a full server says so, and never drops a villager to make room" with scenarios {
   scenarios.run(serve_two_connections, () => {
-    gather(["ann", "bob"])
+    _ = gather(["ann", "bob"])
     wait(1m)
     expect write_bytes("cy", "", 10s).bytes().utf8_lossy()
       == "The server is full. Try again later.\n"
@@ -1298,14 +1303,14 @@ test "a full server says so, and never drops a villager to make room" with scena
 
     close("bob")
     close("cy")
-    gather(["cy"])
+    _ = gather(["cy"])
     expect receive("ann") == "bob leaves.\ncy arrives.\n"
   })
 }
 
 test "a shutdown doesn't wait for an idle player" with scenarios {
   with_server(() => {
-    gather(["ann"])
+    _ = gather(["ann"])
     since = checkpoint()
     send_sigterm()
     expect since.exit_codes() == [0]
@@ -1316,10 +1321,10 @@ test "a shutdown doesn't wait for an idle player" with scenarios {
 
 test "a shutdown says goodbye to everyone, and declares no winner" with scenarios {
   with_server(() => {
-    (first, second) = start_game()
+    [first, second] = start_game(gather(["ann", "bob"]))
     expect receive("stranger") == greeting
     send_sigterm()
-    for name in [first, second, "stranger"] {
+    for name in [first.name, second.name, "stranger"] {
       expect receive(name) == "The server is shutting down. Goodbye.\n"
     }
   })
