@@ -21,10 +21,10 @@ fn receive(connection: Str) -> Text { send(connection, "") }
 // Each player's connection has their name.
 data Player { name: Text, rejoin_line: Text }
 
-// These people join cove in turn, and read the news of each other's arrival.
-fn gather<n>(names: [Str; n]) -> [Player; n] {
+// These people join the village in turn, and read the news of each other's arrival.
+fn gather<n>(names: [Str; n], village: Str = "cove") -> [Player; n] {
   players = arrays.map(names, name => {
-    heard = send(name, "join cove {name}\n")
+    heard = send(name, "join {village} {name}\n")
     expect heard.contains("Welcome")
     Player { name, rejoin_line: rejoin_line(heard) }
   })
@@ -46,6 +46,50 @@ fn start_game<n>(take players: [Player; n]) -> [Player; n] {
   }
 
   players
+}
+
+// Passes every turn of a game that has just started, and returns all that the last player hears
+// meanwhile. The players are in their order of play. Each one's next turn must have come by the
+// time that the server falls silent. `cut_off` loses their connection just before the last turn.
+fn finish_game(players: [Player], cut_off: Player? = none) -> Text {
+  var heard = List<Text>.filled(players.size, "")
+  for round in 1..=3 {
+    for seat, player in players {
+      is_last_turn = round == 3 and seat == players.size - 1
+      if is_last_turn and cut_off is some(absent) { close(absent.name) }
+      if players.size > 1 { heard[seat].add(receive(player.name)) }
+      if round > 1 { expect heard[seat].ends_with(your_turn(round)) }
+      reply = send(player.name, "pass\n")
+      expect reply.starts_with("{player.name} passes.\n")
+      heard[seat].add(reply)
+    }
+  }
+
+  for player in players[..players.size - 1] {
+    if player != cut_off { _ = receive(player.name) }
+  }
+
+  heard[players.size - 1]
+}
+
+fn your_turn(round: Int) -> Text {
+  "Your turn ({round} of 3). Type net ROOF ROOF wide|small [HEIGHT], or pass.\n"
+}
+
+const play_again = "Type start to play again.\n"
+
+// The first report in this text, from its first word to its last.
+fn report_in(heard: Str) -> Text {
+  first_words = "The waterspout bursts over "
+  rest = heard.cut_text(first_words).1 else panic("no report in: {heard}")
+  (middle, after) = rest.cut_text(play_again)
+  expect after is not none
+  "{first_words}{middle}{play_again}"
+}
+
+// The square that the spout bursts over.
+fn eye_in(report: Str) -> Text {
+  report.cut(',').0.words().last() else panic("no square in: {report}")
 }
 
 // The line that a welcome ends by telling its villager to type.
@@ -217,7 +261,7 @@ test "two players take their turns, get the same report, and play again" with sc
 
     expect receive(second.name).contains("Your turn (3 of 3)")
     ending = send(second.name, "pass\n")
-    expect ending.starts_with("{second.name} passes.\nThe waterspout bursts over ")
+    expect ending == "{second.name} passes.\n{report_in(ending)}"
     expect ending.contains("net 1 ({first.name}, wide, C3-F7, height 1) takes ")
     expect receive(first.name) == ending
     expect send(first.name, "start\n").starts_with("A waterspout is coming!")
@@ -244,9 +288,9 @@ test "each connection gets its own clue and no other, and they all come true" wi
 
     for _ in 0..5 { wait(5m) }  // In one long wait, the clock would jump over deadlines.
     for i, name in players {
-      (before, burst) = receive(name).cut_text("The waterspout bursts over ")
-      expect before.count("Your clue") == before.count("one of {clues[i].join(" ")}.")
-      expect clues[i].has((burst else panic("no burst")).cut(',').0)
+      heard = receive(name)
+      expect heard.count("Your clue") == heard.count("one of {clues[i].join(" ")}.")
+      expect clues[i].has(eye_in(report_in(heard)))
     }
   })
 }
@@ -469,26 +513,16 @@ test "the watchers who are still there are announced after the report, once" wit
 
     _ = send("new", "start\n")
     for _ in 0..4 { wait(5m) }
-    for name in ["new", "eve", "newcomer"] {
-      expect receive(name).ends_with("Type start to play again.\n")
-    }
+    for name in ["new", "eve", "newcomer"] { expect receive(name).ends_with(play_again) }
   })
-}
-
-// Passes every turn, and cuts the first player off before the last. Returns what the second hears
-// from then on.
-fn finish_without(first: Player, second: Player) -> Text {
-  for player in [first, second, first, second, first] { _ = send(player.name, "pass\n") }
-  close(first.name)
-  _ = receive(second.name)
-  send(second.name, "pass\n")
 }
 
 test "a player who was cut off when the fish fell gets the report" with scenarios {
   with_server(() => {
     [first, second] = start_game(gather(["ann", "bob"]))
-    report = finish_without(first, second).trim_prefix("{second.name} passes.\n")
-    expect report.starts_with("The waterspout bursts over ")
+    heard = finish_game([first, second], cut_off: first)
+    report = report_in(heard)
+    expect heard.ends_with("{second.name} passes.\n{report}")
     wait(20s)
     (welcome_back, roll) =
       ("{greeting}Welcome back, {first.name}.\n", "In the village: ann, bob.\n")
@@ -514,8 +548,9 @@ test "between games, rejoin shows the last report, even if no drop was noticed" 
       seen = send(connection, "look\n")
       expect send("during{round}", line) == welcome_back + seen
 
-      report = send("during{round}", "pass\n").trim_prefix("ann passes.\n")
-      expect report.starts_with("The waterspout bursts over ")
+      ending = send("during{round}", "pass\n")
+      report = report_in(ending)
+      expect ending == "ann passes.\n{report}"
       connection = "after{round}"
       expect send(connection, line) == welcome_back + report + roll
     }
@@ -525,39 +560,19 @@ test "between games, rejoin shows the last report, even if no drop was noticed" 
 test "a new game starts without anyone who's still cut off" with scenarios {
   with_server(() => {
     [first, second] = start_game(gather(["ann", "bob"]))
-    _ = finish_without(first, second)
+    _ = finish_game([first, second], cut_off: first)
     expect send(second.name, "start\n")
       .starts_with("{first.name} leaves.\nA waterspout is coming! Order of play: {second.name}.\n")
     expect send("new", first.rejoin_line) == greeting + no_place
   })
 }
 
-// Passes every turn of a game for these people, who have joined. Returns the report.
-fn pass_to_report(names: [Str]) -> Text {
-  var heard = send(names[0], "start\n")
-  while not heard.contains("The waterspout bursts") {
-    for name in names {
-      reply = send(name, "pass\n")
-      if name == names[0] { heard.add(reply) }
-    }
-  }
-
-  for name in names { _ = receive(name) }
-  report_in(heard)
-}
-
-fn report_in(heard: Str) -> Text {
-  (first_words, last_line) = ("The waterspout bursts", "Type start to play again.\n")
-  rest = heard.cut_text(first_words).1 else panic("no report in: {heard}")
-  "{first_words}{rest.cut_text(last_line).0}{last_line}"
-}
-
 type Sequel = comes_back | stays_away | new_game
 
 test "a player who's cut off just after the report keeps their place" with scenarios {
   with_server(() => {
-    [_, bob] = gather(["ann", "bob"])
-    report = pass_to_report(["ann", "bob"])
+    [ann, bob] = gather(["ann", "bob"])
+    report = report_in(finish_game(start_game([ann, bob])))
     close("bob")
     dropped = checkpoint()
     roll = "In the village: ann, bob.\n{clear_sky}"
@@ -590,7 +605,7 @@ test "a village's only person finds its computer still there after such a drop" 
   with_server(() => {
     [ann] = gather(["ann"])
     _ = send("ann", "invite gull easy\n")
-    report = pass_to_report(["ann"])
+    report = report_in(finish_game(start_game([ann])))
     close("ann")
     wait(30s)
     roll = "In the village: ann, gull (easy computer).\n{clear_sky}"
@@ -600,8 +615,8 @@ test "a village's only person finds its computer still there after such a drop" 
 
 test "a quit just after the report is a leaving at once, and so is a later drop" with scenarios {
   with_server(() => {
-    [_, bob, cy] = gather(["ann", "bob", "cy"])
-    _ = pass_to_report(["ann", "bob", "cy"])
+    [ann, bob, cy] = gather(["ann", "bob", "cy"])
+    _ = finish_game(start_game([ann, bob, cy]))
     _ = send("bob", "quit\n")
     expect receive("ann") == "bob leaves.\n"
     wait(10s)
@@ -653,7 +668,7 @@ test "a game that nobody plays ends by itself, and then the clock stops" with sc
     wait(20m)
     heard = receive(first.name)
     expect heard.count("is out of time") == 6
-    expect heard.ends_with("The gulls win.\nType start to play again.\n")
+    expect heard.ends_with("The gulls win.\n{play_again}")
   })
 }
 
@@ -704,7 +719,7 @@ test "a watcher who keeps coming and going can't get a slow reader thrown out" w
       expect send(player.name, "pass\n").contains("{player.name} passes.\n")
     }
 
-    expect receive(first.name).ends_with("Type start to play again.\n")
+    expect receive(first.name).ends_with(play_again)
     _ = gather(["cy"])
     for name in ["ann", "bob"] { expect receive(name) == "cy arrives.\n" }
   })
@@ -742,7 +757,7 @@ test "a move that races the deadline ends just the one turn" with scenarios {
     wait(5s)
     heard = receive(second.name)
     expect heard.count("Up goes") + heard.count("is out of time") == 1
-    expect heard.ends_with("Your turn (1 of 3). Type net ROOF ROOF wide|small [HEIGHT], or pass.\n")
+    expect heard.ends_with(your_turn(1))
   })
 }
 
@@ -818,28 +833,17 @@ fn moves_by(name: Str, heard: Str) -> Int {
   heard.lines().count(line => line.starts_with("Up goes") and line.contains("({name}, "))
 }
 
-// Passes each of the three turns, which must have come by the time that the server falls silent.
-fn pass_through_game(name: Str) -> Text {
-  var heard = send(name, "start\n")
-  for round in 1..=3 {
-    expect heard.ends_with(
-      "Your turn ({round} of 3). Type net ROOF ROOF wide|small [HEIGHT], or pass.\n"
-    )
-    heard.add(send(name, "pass\n"))
-  }
-
-  expect heard.ends_with("Type start to play again.\n")
-  heard
-}
-
 test "a computer takes its turns unprompted, keeps its clue to itself, and stays for the next game"
     with scenarios {
   with_server(() => {
-    _ = send("ann", "join cove ann\ninvite gull {each("easy", "hard")}\n")
+    [ann] = gather(["ann"])
+    _ = send("ann", "invite gull {each("easy", "hard")}\n")
     var orders = Set<Text>()
     for _ in 0..8 {
       began = checkpoint()
-      heard = pass_through_game("ann")
+      opening = send("ann", "start\n")
+      heard = opening + finish_game([ann])
+      expect opening.ends_with(your_turn(1)) and heard.ends_with(play_again)
       expect checkpoint().at - began.at < 2000 and moves_by("gull", heard) == 3
       orders.add(heard.cut('\n').0.trim_prefix("A waterspout is coming! Order of play: "))
 
@@ -855,13 +859,18 @@ test "a computer takes its turns unprompted, keeps its clue to itself, and stays
 
 test "computers in several villages all move, while their people act at once" with scenarios {
   with_server(() => {
-    hosts: List<Str> = ["ann", "bob", "cy"]
-    for name in hosts {
-      _ = send(name, "join {name} {name}\ninvite gull hard\ninvite tern easy\ninvite auk easy\n")
+    hosts = ["ann", "bob", "cy"].map(name => gather([name], village: name)[0])
+    for host in hosts {
+      _ = send(host.name, "invite gull hard\ninvite tern easy\ninvite auk easy\n")
     }
 
-    games = simulate(only: [], () => tasks.map(hosts, name => pass_through_game(name)))
-    for heard in games {
+    games = simulate(
+      only: [],
+      () => tasks.map(hosts, host => (send(host.name, "start\n"), finish_game([host]))),
+    )
+    for (opening, rest) in games {
+      expect opening.ends_with(your_turn(1)) and rest.ends_with(play_again)
+      heard = opening + rest
       expect ["gull", "tern", "auk"].all(name => moves_by(name, heard) == 3)
     }
   })
@@ -880,7 +889,7 @@ test "a computer plays on for a watcher, and vanishes with them" with scenarios 
     heard = receive("bob")
     expect heard.starts_with("ann leaves.\n") and not heard.contains("clue")
     expect heard.contains("It's gull's turn (3 of 3).\nUp goes net 3 (gull, ")
-    expect heard.ends_with("Type start to play again.\n")
+    expect heard.ends_with(play_again)
 
     _ = send("bob", "quit\n")
     expect masked(send("cy", "join reef cy\n")) == welcome("reef", "cy", "cy")
@@ -1087,7 +1096,7 @@ test "talk isn't kept for someone who's cut off or comes later, and a computer i
     }
 
     heard.add(receive("ann"))
-    expect heard.contains("Type start to play again.\n") and moves_by("gull", heard) == 3
+    expect heard.contains(play_again) and moves_by("gull", heard) == 3
     expect not heard.contains("says")
     again = send("new", bob.rejoin_line)
     expect again.contains("The waterspout bursts") and not again.contains("says")
