@@ -1,113 +1,18 @@
 // These tests run the real main on a simulated network and clock, so a wait takes no time and a
 // race can be repeated.
-import arrays
 import tasks
-import server/scenarios { Checkpoint, checkpoint, close, send_sigterm, wait, write_bytes }
+import server/scenarios { checkpoint, close, send_sigterm, wait, write_bytes }
+import ./replies {
+  already_joined, clear_sky, closed_village, eye_in, greeting, join_first, key_in, masked, moves_by,
+  name_taken, needs_password, no_place, not_a_command, not_plain, not_your_turn, only_watchers,
+  play_again, rejoin_line, rejoined_elsewhere, report_in, say_example, shutdown_goodbye,
+  silent_goodbye, suspects_in, too_fast, too_long, too_long_goodbye, village_full, welcome,
+  with_password_notice, your_turn,
+}
+import ./scenes/clients { finish_game, gather, receive, send, start_game, wait_until }
 
-const greeting = "Nets Over the Village. Type join VILLAGE NAME to play, or rules, or help.\n"
-const clear_sky = "The sky is clear. Type start when everyone is here.\n"
-
-fn with_server(scenario: fn()) {
+pub fn with_server(scenario: fn()) {
   scenarios.run(main, settings: ["--listen", "127.0.0.1:8090"], scenario)
-}
-
-// Sends text on the named connection, which stays open, and returns what arrives within a second.
-fn send(connection: Str, text: Str) -> Text {
-  write_bytes(connection, text, 1s).bytes().utf8_lossy()
-}
-
-fn receive(connection: Str) -> Text { send(connection, "") }
-
-// Each player's connection has their name.
-data Player { name: Text, rejoin_line: Text }
-
-// These people join the village in turn, and read the news of each other's arrival.
-fn gather<n>(names: [Str; n], village: Str = "cove") -> [Player; n] {
-  players = arrays.map(names, name => {
-    heard = send(name, "join {village} {name}\n")
-    expect heard.contains("Welcome")
-    Player { name, rejoin_line: rejoin_line(heard) }
-  })
-
-  for name in names[..n - 1] { _ = receive(name) }
-  players
-}
-
-// Starts a game for the people who were gathered, and returns them in their order of play.
-fn start_game<n>(take players: [Player; n]) -> [Player; n] {
-  starter = players[0].name
-  opening = send(starter, "start\n")
-  listed = opening.cut_text("Order of play: ").1 else panic("no game in: {opening}")
-  order = listed.cut('.').0.split_text(", ")
-  players.sort_by(player => order.find(player.name) else panic("{player.name} has no seat"))
-  for seat, player in players {
-    heard = if player.name == starter { opening } else { receive(player.name) }
-    expect heard.contains("Your turn (1 of 3)") == (seat == 0)
-  }
-
-  players
-}
-
-// Passes every turn of a game that has just started, and returns all that the last player hears
-// meanwhile. The players are in their order of play. Each one's next turn must have come by the
-// time that the server falls silent. `cut_off` loses their connection just before the last turn.
-fn finish_game(players: [Player], cut_off: Player? = none) -> Text {
-  var heard = List<Text>.filled(players.size, "")
-  for round in 1..=3 {
-    for seat, player in players {
-      is_last_turn = round == 3 and seat == players.size - 1
-      if is_last_turn and cut_off is some(absent) { close(absent.name) }
-      if players.size > 1 { heard[seat].add(receive(player.name)) }
-      if round > 1 { expect heard[seat].ends_with(your_turn(round)) }
-      reply = send(player.name, "pass\n")
-      expect reply.starts_with("{player.name} passes.\n")
-      heard[seat].add(reply)
-    }
-  }
-
-  for player in players[..players.size - 1] {
-    if player != cut_off { _ = receive(player.name) }
-  }
-
-  heard[players.size - 1]
-}
-
-fn your_turn(round: Int) -> Text {
-  "Your turn ({round} of 3). Type net ROOF ROOF wide|small [HEIGHT], or pass.\n"
-}
-
-const play_again = "Type start to play again.\n"
-
-// The first report in this text, from its first word to its last.
-fn report_in(heard: Str) -> Text {
-  first_words = "The waterspout bursts over "
-  rest = heard.cut_text(first_words).1 else panic("no report in: {heard}")
-  (middle, after) = rest.cut_text(play_again)
-  expect after is not none
-  "{first_words}{middle}{play_again}"
-}
-
-// The square that the spout bursts over.
-fn eye_in(report: Str) -> Text {
-  report.cut(',').0.words().last() else panic("no square in: {report}")
-}
-
-// The line that a welcome ends by telling its villager to type.
-fn rejoin_line(welcome: Str) -> Text {
-  welcome.cut_text("If you're cut off, type: ").1 else panic("no key in: {welcome}")
-}
-
-fn key_in(line: Str) -> Text { line.words().last() else panic("no key") }
-
-// Hides the key that ends a welcome, since it's random.
-fn masked(welcome: Str) -> Text {
-  key = key_in(welcome)
-  expect key.size == 12
-  welcome.replace(key, "KEY")
-}
-
-fn welcome(village: Str, name: Str, roll: Str) -> Text {
-  "Welcome, {name}. In the village: {roll}.\n{clear_sky}If you're cut off, type: rejoin {village} {name} KEY\n"
 }
 
 test "villagers hear of each other, and other villages don't" with scenarios {
@@ -126,19 +31,18 @@ test "villagers hear of each other, and other villages don't" with scenarios {
 
 test "a mistake is explained, and the connection stays open" with scenarios {
   with_server(() => {
-    advice = "That isn't a command. Type help to see them.\n"
-    expect send("ann", "dance\n\n") == greeting + advice
+    expect send("ann", "dance\n\n") == greeting + not_a_command
     help = send("ann", "help\n")
     expect help.contains("join VILLAGE NAME  ") and help.contains("join VILLAGE NAME PASSWORD")
     expect help.contains("rejoin VILLAGE NAME KEY")
     expect help.contains("invite NAME easy|hard") and help.contains("dismiss NAME")
     expect help.contains("say TEXT")
     for line in ["start", "invite gull hard", "dismiss gull"] {
-      expect send("ann", "{line}\n") == "Join a village first, like this: join cove ann\n"
+      expect send("ann", "{line}\n") == join_first
     }
 
     _ = gather(["ann"])
-    expect send("ann", "dance\n\njoin bay ann\n") == "{advice}You're already in a village.\n"
+    expect send("ann", "dance\n\njoin bay ann\n") == not_a_command + already_joined
   })
 }
 
@@ -161,14 +65,12 @@ test "the rules can be read before or after joining" with scenarios {
 test "a name is free again once its connection drops" with scenarios {
   with_server(() => {
     _ = gather(["ann", "bob"])
-    expect send("other", "join cove ann\n").ends_with("has that name. Pick another.\n")
+    expect send("other", "join cove ann\n").ends_with(name_taken)
     close("ann")
     expect receive("bob") == "ann leaves.\n"
     expect masked(send("other", "join cove ann\n")) == welcome("cove", "ann", "bob, ann")
   })
 }
-
-const needs_password = "That village needs its password.\n"
 
 test "only its password gets anyone into a closed village, until it vanishes" with scenarios {
   with_server(() => {
@@ -190,12 +92,6 @@ test "only its password gets anyone into a closed village, until it vanishes" wi
     expect receive("cy") == ""
     expect send("di", "join cove di\n").starts_with("Welcome, di. In the village: cy, di.\n")
   })
-}
-
-const closed_village = "This village is closed. Its password is the word after your name.\n"
-
-fn with_password_notice(open_welcome: Str) -> Text {
-  open_welcome.replace("If you're cut off", "{closed_village}If you're cut off")
 }
 
 test "every welcome to a closed village says that it's closed, and nothing else does"
@@ -221,7 +117,7 @@ test "the password outlasts its founder, and is asked for before there's any wor
     _ = send("ann", "join cove ann kelp7\n")
     for name in ["bob", "cy", "di"] { _ = send(name, "join cove {name} kelp7\n") }
     expect send("ed", "join cove ed\n") == greeting + needs_password
-    expect send("ed", "join cove ed kelp7\n") == "That village is full. Pick another.\n"
+    expect send("ed", "join cove ed kelp7\n") == village_full
     _ = send("ann", "quit\n")
     expect send("ed", "join cove ann\n") == needs_password
   })
@@ -244,7 +140,7 @@ test "when three ask for the last place at once, one gets it" with scenarios {
     _ = gather(["ann", "bob", "cy"])
     replies = simulate(only: [], () => tasks.map_index(3, i => send("p{i}", "join cove p{i}\n")))
     expect replies.count(reply => reply.contains("Welcome")) == 1
-    expect replies.count(reply => reply.contains("That village is full.")) == 2
+    expect replies.count(reply => reply.contains(village_full)) == 2
   })
 }
 
@@ -253,7 +149,7 @@ test "two players take their turns, get the same report, and play again" with sc
     [first, second] = start_game(gather(["ann", "bob"]))
     expect send(first.name, "net c3 f7 wide 1\n")
       == "Up goes net 1 ({first.name}, wide, C3-F7, height 1).\nIt's {second.name}'s turn (1 of 3).\n"
-    expect send(first.name, "pass\n") == "It isn't your turn.\n"
+    expect send(first.name, "pass\n") == not_your_turn
     for name in [second.name, first.name, second.name, first.name] {
       _ = receive(name)
       expect send(name, "pass\n").starts_with("{name} passes.\n")
@@ -266,13 +162,6 @@ test "two players take their turns, get the same report, and play again" with sc
     expect receive(first.name) == ending
     expect send(first.name, "start\n").starts_with("A waterspout is coming!")
   })
-}
-
-// The squares that the only clue in this text lists.
-fn suspects_in(text: Str) -> List<Text> {
-  expect text.count("Your clue") == 1
-  listed = text.cut_text("will burst over one of ").1 else panic("no clue")
-  listed.cut('.').0.words().map(word => copy word)
 }
 
 test "each connection gets its own clue and no other, and they all come true" with scenarios {
@@ -332,9 +221,6 @@ test "a player who quits hands the turn on at once" with scenarios {
   })
 }
 
-const no_place = "No place is kept under that key.\n"
-const rejoined_elsewhere = "You've rejoined elsewhere. Goodbye.\n"
-
 test "a player's own key takes over from a connection that still seems alive" with scenarios {
   with_server(() => {
     [first, second] = start_game(gather(["ann", "bob"]))
@@ -352,7 +238,7 @@ test "a player's own key takes over from a connection that still seems alive" wi
       "cove zoë {key}",
     ]
     for words in wrong_ways { expect send("new", "rejoin {words}\n") == no_place }
-    expect send(second.name, first.rejoin_line) == "You're already in a village.\n"
+    expect send(second.name, first.rejoin_line) == already_joined
     expect receive(name) == ""
 
     expect send("new", first.rejoin_line.upper_ascii()) == "Welcome back, {name}.\n{seen}"
@@ -409,11 +295,6 @@ test "when three rejoin with one key at once, one is left with the seat" with sc
   })
 }
 
-// Waits until this long after the checkpoint.
-fn wait_until(since: Checkpoint, elapsed: Duration) {
-  wait(elapsed - Duration.from_ms(checkpoint().at - since.at))
-}
-
 test "a player who's cut off comes back to the same clue, and the same deadline" with scenarios {
   with_server(() => {
     [first, second] = start_game(gather(["ann", "bob"]))
@@ -422,7 +303,7 @@ test "a player who's cut off comes back to the same clue, and the same deadline"
     expect seen.contains("Your clue") and seen.contains("Your turn (1 of 3).")
     wait_until(turn_began, 10s)
     close(first.name)
-    expect send("new", "join cove {first.name}\n").ends_with("has that name. Pick another.\n")
+    expect send("new", "join cove {first.name}\n").ends_with(name_taken)
 
     // The second drop lasts past the end of the first one's 60 seconds.
     for back_at in [40s, 95s] {
@@ -475,7 +356,7 @@ test "a cut-off player's turn runs out as usual" with scenarios {
     wait(25s)
     expect receive(second.name).starts_with("{first.name} is out of time.\n")
     expect send("new", first.rejoin_line + "pass\n")
-      .ends_with("It's {second.name}'s turn (1 of 3).\nIt isn't your turn.\n")
+      .ends_with("It's {second.name}'s turn (1 of 3).\n{not_your_turn}")
   })
 }
 
@@ -577,8 +458,7 @@ test "a player who's cut off just after the report keeps their place" with scena
     dropped = checkpoint()
     roll = "In the village: ann, bob.\n{clear_sky}"
     expect receive("ann") == "" and send("ann", "look\n") == roll
-    expect send("other", "join cove bob\n")
-      == "{greeting}Someone in that village has that name. Pick another.\n"
+    expect send("other", "join cove bob\n") == greeting + name_taken
 
     wait_until(dropped, 30s)
     match each(Sequel.all) {
@@ -802,7 +682,7 @@ test "between games, a person who can get in takes the latest computer's place" 
   with_server(() => {
     _ = send("ann", "join bay ann kelp7\ninvite gull easy\ninvite tern hard\ninvite auk easy\n")
     expect send("bob", "join bay bob\n") == greeting + needs_password
-    expect send("bob", "join bay auk kelp7\n").ends_with("has that name. Pick another.\n")
+    expect send("bob", "join bay auk kelp7\n").ends_with(name_taken)
     stayers = "ann, gull (easy computer), tern (hard computer)"
     expect send("ann", "look\n") == "In the village: {stayers}, auk (easy computer).\n{clear_sky}"
 
@@ -811,7 +691,7 @@ test "between games, a person who can get in takes the latest computer's place" 
     expect receive("ann") == "auk leaves.\nbob arrives.\n"
 
     _ = send("ann", "start\n")
-    expect send("cy", "join bay cy kelp7\n") == "{greeting}That village is full. Pick another.\n"
+    expect send("cy", "join bay cy kelp7\n") == greeting + village_full
     expect receive("ann") == ""
   })
 }
@@ -823,14 +703,10 @@ test "when three ask for two computers' places at once, two get them" with scena
     _ = receive("ann")
     replies = simulate(only: [], () => tasks.map_index(3, i => send("p{i}", "join cove p{i}\n")))
     expect replies.count(reply => reply.contains("Welcome")) == 2
-    expect replies.count(reply => reply.contains("That village is full.")) == 1
+    expect replies.count(reply => reply.contains(village_full)) == 1
     expect receive("ann").lines().filter(line => line.ends_with("leaves."))
       == ["tern leaves.", "gull leaves."]
   })
-}
-
-fn moves_by(name: Str, heard: Str) -> Int {
-  heard.lines().count(line => line.starts_with("Up goes") and line.contains("({name}, "))
 }
 
 test "a computer takes its turns unprompted, keeps its clue to itself, and stays for the next game"
@@ -882,7 +758,7 @@ test "a computer plays on for a watcher, and vanishes with them" with scenarios 
     _ = send("bob", "join reef bob\n")
     expect send("bob", "invite tern easy\ndismiss gull\n")
       == "A game is already under way.\n".repeat(2)
-    expect send("cy", "join reef gull\n").ends_with("has that name. Pick another.\n")
+    expect send("cy", "join reef gull\n").ends_with(name_taken)
     expect receive("ann") == ""
 
     _ = send("ann", "quit\n")
@@ -968,9 +844,6 @@ test "talking neither ends a turn nor extends it" with scenarios {
   })
 }
 
-const say_example = "Write it like this: say good luck\n"
-const not_plain = "A message has 1 to 200 plain characters.\n"
-
 test "only its sender hears of a message that's empty, too long or not plain" with scenarios {
   with_server(() => {
     _ = gather(["ann", "bob"])
@@ -980,7 +853,7 @@ test "only its sender hears of a message that's empty, too long or not plain" wi
     }
 
     expect write_bytes("ann", concat(["say a", [0x9b], "b\n"]), 1s).bytes() == not_plain.bytes
-    expect send("ann", "sayhello\n") == "That isn't a command. Type help to see them.\n"
+    expect send("ann", "sayhello\n") == not_a_command
     expect receive("bob") == ""
 
     longest = "x".repeat(200)
@@ -991,14 +864,10 @@ test "only its sender hears of a message that's empty, too long or not plain" wi
 
 test "a stranger's message is checked before they're told to join" with scenarios {
   with_server(() => {
-    expect send("ann", "say hello\n")
-      == "{greeting}Join a village first, like this: join cove ann\n"
+    expect send("ann", "say hello\n") == greeting + join_first
     expect send("ann", "say\nsay café\n") == say_example + not_plain
   })
 }
-
-const too_fast = "Give the others a chance to speak.\n"
-const only_watchers = "Only watchers heard that. Say it again after the game.\n"
 
 test "a villager is heard five times in ten seconds, even if they rejoin" with scenarios {
   with_server(() => {
@@ -1132,14 +1001,10 @@ test "a line may have 256 bytes, and no more" with scenarios {
 
     (line, refusal) = each(("help", too_long), ("say hi", not_plain))
     reply = write_bytes("ann", line.pad_end(257) + "\n", 1s)
-    expect reply.bytes().utf8_lossy()
-      == if has_joined { refusal } else { "That line is too long. Goodbye.\n" }
+    expect reply.bytes().utf8_lossy() == if has_joined { refusal } else { too_long_goodbye }
     expect reply.is_closed() != has_joined
   })
 }
-
-const too_long = "That line is too long.\n"
-const not_a_command = "That isn't a command. Type help to see them.\n"
 
 test "a pasted paragraph is refused, and costs neither a place nor a message" with scenarios {
   with_server(() => {
@@ -1233,11 +1098,11 @@ test "a line that's half sent holds nothing up, however long it is" with scenari
         wait(590s)
         expect receive("ann") == ""
         wait(20s)
-        expect receive("ann") == "You've been silent too long. Goodbye.\n"
+        expect receive("ann") == silent_goodbye
       }
       :shutdown => {
         send_sigterm()
-        expect receive("ann") == "The server is shutting down. Goodbye.\n"
+        expect receive("ann") == shutdown_goodbye
       }
     }
   })
@@ -1268,7 +1133,7 @@ test "an endless line ends a stranger's connection" with scenarios {
   with_server(() => {
     expect receive("ann") == greeting
     reply = write_bytes("ann", "x".repeat(1000), 1s)
-    expect reply.bytes().utf8_lossy() == "That line is too long. Goodbye.\n" and reply.is_closed()
+    expect reply.bytes().utf8_lossy() == too_long_goodbye and reply.is_closed()
   })
 }
 
@@ -1279,7 +1144,7 @@ test "a silent stranger is dropped, but a villager may wait for friends" with sc
     wait(590s)
     expect receive("stranger") == ""
     wait(20s)
-    expect receive("stranger") == "You've been silent too long. Goodbye.\n"
+    expect receive("stranger") == silent_goodbye
     wait(1h)
     _ = gather(["bob"])
     expect receive("ann") == "bob arrives.\n"
@@ -1333,8 +1198,6 @@ test "a shutdown says goodbye to everyone, and declares no winner" with scenario
     [first, second] = start_game(gather(["ann", "bob"]))
     expect receive("stranger") == greeting
     send_sigterm()
-    for name in [first.name, second.name, "stranger"] {
-      expect receive(name) == "The server is shutting down. Goodbye.\n"
-    }
+    for name in [first.name, second.name, "stranger"] { expect receive(name) == shutdown_goodbye }
   })
 }
