@@ -1,11 +1,19 @@
-// These tests run the real main on a simulated network and clock, so a wait takes no time and a
-// race can be repeated.
-import server/scenarios { checkpoint, close, send_sigterm, wait, write_bytes }
+// The server's options, its limit on connections and its shutdown. These tests and those in scenes/
+// run the real main on a simulated network and clock, so a wait takes no time and a race can be
+// repeated.
+import server/scenarios { checkpoint, close, run_command, send_sigterm, wait, write_bytes }
 import ./replies { greeting, shutdown_goodbye }
 import ./scenes/clients { gather, receive, start_game }
 
 pub fn with_server(scenario: fn()) {
   scenarios.run(main, settings: ["--listen", "127.0.0.1:8090"], scenario)
+}
+
+test "a missing or bad address is a mistake in the options" with scenarios {
+  scenarios.run(main, autostart: false, () => {
+    ended = run_command(each("", "--listen nonsense"))
+    expect ended.exit_code == 2 and ended.stdout == "" and ended.stderr.contains("--listen")
+  })
 }
 
 // The real server takes as many connections as its machine has room for.

@@ -1,8 +1,8 @@
 // Help, the rules, mistakes and quitting, before and after joining.
 import server/scenarios { wait, write_bytes }
 import ../main { with_server }
-import ../replies { already_joined, greeting, join_first, not_a_command }
-import ./clients { gather, receive, send }
+import ../replies { already_joined, greeting, join_first, not_a_command, not_your_turn, your_turn }
+import ./clients { gather, receive, send, start_game }
 
 test "a mistake is explained, and the connection stays open" with scenarios {
   with_server(() => {
@@ -18,6 +18,35 @@ test "a mistake is explained, and the connection stays open" with scenarios {
 
     _ = gather(["ann"])
     expect send("ann", "dance\n\njoin bay ann\n") == not_a_command + already_joined
+  })
+}
+
+test "a command with a word too many isn't obeyed" with scenarios {
+  with_server(() => {
+    [first, second] = start_game(gather(["ann", "bob"]))
+    expect receive("cy") == greeting
+    for line in ["pass now", "quit now", "look around", "start again", "help me"] {
+      for name in [first.name, "cy"] { expect send(name, "{line}\n") == not_a_command }
+    }
+
+    expect receive(second.name) == "" and send(first.name, "look\n").ends_with(your_turn(1))
+    expect send("cy", "join cove cy\n").starts_with("Welcome, cy.")
+  })
+}
+
+test "a net's words are checked first, then its sender's turn, and then its size" with scenarios {
+  with_server(() => {
+    [first, second] = start_game(gather(["ann", "bob"]))
+    _ = gather(["eve"])
+    expect receive("stranger") == greeting
+    for name in [first.name, second.name, "eve", "stranger"] {
+      expect send(name, "net K1 C3 silk 9\n") == "The rooftops run from A1 to J10.\n"
+    }
+
+    huge = "net A1 J10 small 6\n"
+    expect send(first.name, huge) == "That's 100 squares, and a small net covers at most 6.\n"
+    for name in [second.name, "eve"] { expect send(name, huge) == not_your_turn }
+    expect send("stranger", huge) == join_first
   })
 }
 

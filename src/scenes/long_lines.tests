@@ -2,8 +2,8 @@
 import server/scenarios { close, send_sigterm, wait, write_bytes }
 import ../main { with_server }
 import ../replies {
-  greeting, not_a_command, not_plain, rejoined_elsewhere, shutdown_goodbye, silent_goodbye,
-  too_long, too_long_goodbye,
+  clear_sky, greeting, masked, name_taken, not_a_command, not_plain, rejoined_elsewhere,
+  shutdown_goodbye, silent_goodbye, too_long, too_long_goodbye, welcome,
 }
 import ./clients { gather, receive, send, start_game }
 
@@ -26,6 +26,20 @@ test "an endless line ends a stranger's connection" with scenarios {
     expect receive("ann") == greeting
     reply = write_bytes("ann", "x".repeat(1000), 1s)
     expect reply.bytes().utf8_lossy() == too_long_goodbye and reply.is_closed()
+  })
+}
+
+test "a long line in the same write as a join is refused only if the join worked" with scenarios {
+  with_server(() => {
+    opening = "join cove ann\n{"x".repeat(300)}\n"
+    heard = send("ann", "{opening}{" ".repeat(256)}\nlook\n")
+    seen = "In the village: ann.\n{clear_sky}"
+    expect heard.ends_with(too_long + seen)
+    expect masked(heard.trim_suffix(too_long + seen)) == greeting + welcome("cove", "ann", "ann")
+
+    reply = write_bytes("other", "{opening}look\n", 1s)
+    expect reply.bytes().utf8_lossy() == greeting + name_taken + too_long_goodbye
+    expect reply.is_closed() and send("ann", "look\n") == seen
   })
 }
 

@@ -4,7 +4,7 @@ import server/scenarios { checkpoint, close, wait, write_bytes }
 import ../main { with_server }
 import ../replies {
   already_joined, clear_sky, greeting, key_in, masked, name_taken, needs_password, no_place,
-  not_your_turn, rejoin_line, rejoined_elsewhere, report_in, welcome,
+  not_your_turn, rejoin_line, rejoined_elsewhere, report_in, village_full, welcome,
 }
 import ./clients { finish_game, gather, receive, send, start_game, wait_until }
 
@@ -249,7 +249,45 @@ test "a player who's cut off just after the report keeps their place" with scena
   })
 }
 
-test "a village's only person finds its computer still there after such a drop" with scenarios {
+test "a second drop within ten seconds of the report has its own 60 seconds" with scenarios {
+  with_server(() => {
+    [ann, bob] = gather(["ann", "bob"])
+    _ = finish_game(start_game([ann, bob]))
+    reported = checkpoint()
+    wait_until(reported, 1s)
+    close("bob")
+    wait_until(reported, 5s)
+    expect send("bob", bob.rejoin_line).contains("Welcome back, bob.")
+    wait_until(reported, 8s)
+    close("bob")
+
+    expect write_bytes("ann", "", 59_800ms).bytes().is_empty()
+    expect write_bytes("ann", "", 1200ms).bytes().utf8_lossy() == "bob leaves.\n"
+    expect send("bob", bob.rejoin_line) == greeting + no_place
+  })
+}
+
+test "a held seat keeps its name and its place, though a computer gives way" with scenarios {
+  with_server(() => {
+    [ann, bob, cy] = gather(["ann", "bob", "cy"])
+    _ = send("ann", "invite gull easy\n")
+    report = report_in(finish_game(start_game([ann, bob, cy])))
+    wait(1s)
+    close("bob")
+    expect send("ann", "dismiss bob\n") == "No computer has that name.\n"
+    expect send("ann", "invite bob easy\n") == "That name is taken.\n"
+
+    roll = "ann, bob, cy, di"
+    expect masked(send("di", "join cove di\n")) == greeting + welcome("cove", "di", roll)
+    expect receive("ann") == "gull leaves.\ndi arrives.\n"
+    expect send("ed", "join cove ed\n") == greeting + village_full
+    expect send("bob", bob.rejoin_line)
+      == "{greeting}Welcome back, bob.\n{report}In the village: {roll}.\n{clear_sky}"
+  })
+}
+
+test "a village's only person can drop just after the report, and come back to its computer"
+    with scenarios {
   with_server(() => {
     [ann] = gather(["ann"])
     _ = send("ann", "invite gull easy\n")

@@ -2,7 +2,7 @@
 import server/scenarios { close, wait, write_bytes }
 import ../main { with_server }
 import ../replies { clear_sky, greeting, no_place, play_again, report_in }
-import ./clients { gather, receive, send, start_game }
+import ./clients { finish_game, gather, receive, send, start_game }
 
 test "a watcher can take over their own connection, but leaves at once if it drops" with scenarios {
   with_server(() => {
@@ -39,6 +39,31 @@ test "the watchers who are still there are announced after the report, once" wit
     _ = send("new", "start\n")
     for _ in 0..4 { wait(5m) }
     for name in ["new", "eve", "newcomer"] { expect receive(name).ends_with(play_again) }
+  })
+}
+
+test "a watcher keeps their place in the order by rejoining, but not by joining again"
+    with scenarios {
+  with_server(() => {
+    players = start_game(gather(["ann"]))
+    [eve] = gather(["eve"])
+    _ = gather(["cy"])
+    is_takeover = each(true, false)
+    if is_takeover {
+      expect send("new", eve.rejoin_line).contains("Welcome back, eve.")
+    } else {
+      close("eve")
+      _ = gather(["eve"])
+    }
+
+    heard = finish_game(players)
+    arrivals = if is_takeover {
+      "eve arrives.\ncy arrives.\n"
+    } else {
+      "cy arrives.\neve arrives.\n"
+    }
+
+    expect heard.ends_with(report_in(heard) + arrivals) and heard.count(" arrives.") == 2
   })
 }
 
