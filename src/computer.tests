@@ -110,7 +110,7 @@ fn catches(players: [Name], seed: Int) -> (Int, Int) {
   (after.score("gull"), after.score("tern"))
 }
 
-// The ticket's 1,000 games are played against the built server, in test/run.stet.
+// This plays 100 games of each kind. test/run.stet plays 1,000 of each against the built server.
 test "a hard computer averages 65 kg, and beats an easy one three times in four" {
   alone = List.filled_by(100, seed => catches(["ann", "gull"], seed).0)
   expect alone.sum() >= 65 * 100

@@ -1,3 +1,5 @@
+import ./village { Ending }
+
 fn village_count() -> Int { shared_state.read(Shared, state => state.villages.size()) }
 
 // The key is the last word of a welcome, which other news may follow.
@@ -67,7 +69,6 @@ fn can_rejoin(village: Str, key: Str) -> Bool {
   true
 }
 
-type Ending = last_move | computers_move | deadline | quitting | lapsing
 type Role = player | watcher | latecomer
 type HalfSeconds = Int where 0 <= it <= 24
 

@@ -1,6 +1,7 @@
 import ./grid { Square }
 import ./nets { Height, Mesh }
 import ./rain { Aftermath }
+import ./replies { eye_in, not_your_turn, only_watchers, play_again, report_in }
 import ./samples { terraces }
 import ./spout { Spout }
 import ./fish
@@ -79,7 +80,7 @@ test "a latecomer only watches, even under the name of a player who left" {
   expect place.news(name).contains("You can watch")
   seen = place.reply(name, "look")
   expect seen.contains("It's bob's turn") and not seen.contains("clue") and not seen.contains("?")
-  expect place.reply(name, "pass") == "It isn't your turn.\n"
+  expect place.reply(name, "pass") == not_your_turn
 
   place.leave("bob", Clock.monotonic())
   expect place.news(name).contains("The waterspout bursts")
@@ -92,8 +93,7 @@ test "watchers hear everyone, but players hear no watcher until the game is over
   for name in ["bob", "cy"] { place.admit(name) }
   for name in place.roll() { _ = place.news(name) }
 
-  expect place.reply("bob", "say Try the north")
-    == "bob says: Try the north\nOnly watchers heard that. Say it again after the game.\n"
+  expect place.reply("bob", "say Try the north") == "bob says: Try the north\n{only_watchers}"
   expect place.news("cy") == "bob says: Try the north\n" and place.news("ann") == ""
   expect place.reply("ann", "say Hello?") == "ann says: Hello?\n"
   for name in ["bob", "cy"] { expect place.news(name) == "ann says: Hello?\n" }
@@ -103,28 +103,33 @@ test "watchers hear everyone, but players hear no watcher until the game is over
   expect place.news("ann") == "bob says: Bad luck\n"
 }
 
-type Finish = passing | dawdling | leaving | computer
+// What brings a game to its end. A player is `lapsing` when their held seat runs out.
+pub type Ending = last_move | computers_move | deadline | quitting | lapsing
 
 test "a watcher is announced however the game ends" {
   now = Clock.monotonic()
-  finish = each(Finish.all)
+  ending = each(Ending.all)
   var place = village_of(["ann"])
-  if finish is :computer { place.act("ann", :invite("gull", :easy), now) }
+  if ending is :computers_move { place.act("ann", :invite("gull", :easy), now) }
   place.begin_game(Game.new(place.roll(), terraces(), 1), now)
   for name in ["eve", "cy"] { place.admit(name) }
 
   while place.play is some(play) {
-    match finish {
-      :dawdling => place.pass_if_overdue(play.turn_ends)
-      :leaving => place.leave("ann", now)
-      :passing | :computer => place.act("ann", :pass, now)
+    match ending {
+      :last_move | :computers_move => place.act("ann", :pass, now)
+      :deadline => place.pass_if_overdue(play.turn_ends)
+      :quitting => place.leave("ann", now)
+      :lapsing => {
+        place.hold_seat("ann", now)
+        for name in place.lapsed(now + 60s) { place.leave(name, now + 60s) }
+      }
     }
 
     place.move_computer(now)
   }
 
-  expect place.news("eve").ends_with("Type start to play again.\ncy arrives.\n")
-  expect place.news("cy").ends_with("Type start to play again.\neve arrives.\n")
+  expect place.news("eve").ends_with("{play_again}cy arrives.\n")
+  expect place.news("cy").ends_with("{play_again}eve arrives.\n")
 }
 
 test "a seat is held for 60 seconds exactly, whenever the village is next checked" {
@@ -158,8 +163,7 @@ test "no amount of news costs a cut-off player their seat, or the report" {
     place.pass_if_overdue(place.play?.turn_ends else panic("the game ended early"))
   }
 
-  ending = place.news("ann").cut_text("The waterspout bursts").1.map(text => copy text)
-    else panic("no burst")
+  sent = report_in(place.news("ann"))
   for _ in 0..2000 {
     place.admit("cy")
     place.leave("cy", now)
@@ -167,7 +171,7 @@ test "no amount of news costs a cut-off player their seat, or the report" {
 
   place.come_back("bob", now)
   outbox = place.take_outbox("bob")
-  expect outbox.text.starts_with("Welcome back, bob.\nThe waterspout bursts{ending}")
+  expect outbox.text.starts_with("Welcome back, bob.\n{sent}")
   expect not outbox.is_last
 }
 
@@ -199,7 +203,7 @@ test "the burst shows the fish that fell, and a player who left can still win wi
     {chart.after_the_storm(shower, strung)}
     net 1 (ann, small,
     """)
-  expect ending.ends_with("ann {caught} kg, bob 0 kg.\nann wins!\nType start to play again.\n")
+  expect ending.ends_with("ann {caught} kg, bob 0 kg.\nann wins!\n{play_again}")
 }
 
 test "look shows a player their own clue, on the map and in words" (seed: Int) {
@@ -224,8 +228,7 @@ fn Village.play_a_game(edit self) -> Deal {
   while @play?.game.player_to_move() is some(mover) { @act(mover, :pass, Clock.monotonic()) }
 
   heard = @roll().map(name => @news(name))
-  ending = heard[0].cut_text("The waterspout bursts over ").1 else panic("no burst")
-  Deal { order: fresh.players(), poles: fresh.roofs.poles, eye: ending.cut(',').0 }
+  Deal { order: fresh.players(), poles: fresh.roofs.poles, eye: eye_in(report_in(heard[0])) }
 }
 
 test "each game has new poles, a new spout and a new order of play" {
