@@ -6,8 +6,8 @@ import cli
 import net
 import tasks
 import server/listener
+import ./session
 import ./state { Shared }
-import ./talk
 
 data Options is cli.Cli {
   listen: net.Address,  // where players connect
@@ -20,10 +20,10 @@ fn main() {
     has_listened = listener.serve(
       address.host,
       address.port,
-      talk.options,
+      session.options,
       port => Console.line("listening on {address.line_with_port(port)}"),
-      connection => talk.handle_connection(edit connection),
-      talk.send_goodbye,
+      connection => session.handle_connection(edit connection),
+      session.send_goodbye,
       background: () => { _ = tasks.all(state.enforce_deadlines, state.move_computers) },
     )
     if not has_listened { tasks.quit(1) }

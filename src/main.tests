@@ -22,10 +22,10 @@ fn serve_two_connections() -> u8 {
     _ = listener.serve(
       "127.0.0.1",
       8090,
-      listener.Options { ..talk.options, max_connections: 2 },
+      listener.Options { ..session.options, max_connections: 2 },
       _ => {},
-      connection => talk.handle_connection(edit connection),
-      talk.send_goodbye,
+      connection => session.handle_connection(edit connection),
+      session.send_goodbye,
     )
   }
 
