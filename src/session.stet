@@ -2,7 +2,7 @@
 import net
 import tasks
 import server/listener
-import ./command
+import ./command { Command }
 import ./outbox
 import ./rules
 import ./state { Member }
@@ -19,39 +19,37 @@ pub const options: listener.Options = listener.Options {
   limits: tasks.Limits { cpu: :per_slice(10s), memory: 2 << 20 },
 }
 
+// What came of waiting for a line. A blank line is `nothing`, and so is one that has yet to end.
+type Input = nothing | mistake(advice: Text) | command(Command)
+
 pub fn handle_connection(edit connection: listener.Connection) {
   connection.send("{greeting}\n")
   if wait_for_join(edit connection) is some(member) { serve_member(edit connection, member) }
 }
 
-// Returns none if the client quits first.
+// Returns none if the client quits first. A line that's too long ends the connection.
 fn wait_for_join(edit connection: listener.Connection) -> Member? {
   loop {
     connection.mark_idle()
-    line = connection.read_line(max_line_size).utf8_lossy()
-    if line.is_blank() { continue }
-    parsed = command.parse(line) catch bad {
-      connection.send("{bad.advice}\n")
-      continue
-    }
-
-    match parsed {
-      :join(village_name, name, password) => {
+    match interpret(connection.read_line(max_line_size)) {
+      :nothing => {}
+      :mistake(advice) => connection.send("{advice}\n")
+      :command(:join(village_name, name, password)) => {
         return state.join(village_name, name, password) catch refusal {
           connection.send("{explain(refusal)}\n")
           continue
         }
       }
-      :rejoin(village_name, name, key) => {
+      :command(:rejoin(village_name, name, key)) => {
         return state.rejoin(village_name, name, key) catch _ {
           connection.send("No place is kept under that key.\n")
           continue
         }
       }
-      :act(_) => connection.send("Join a village first, like this: join cove ann\n")
-      :rules => connection.send("{rules.text()}\n")
-      :help => connection.send("{command.help}\n")
-      :quit => return none
+      :command(:act(_)) => connection.send("Join a village first, like this: join cove ann\n")
+      :command(:rules) => connection.send("{rules.text()}\n")
+      :command(:help) => connection.send("{command.help}\n")
+      :command(:quit) => return none
     }
   }
 }
@@ -66,52 +64,59 @@ table explain(refusal: village.JoinRefusal) -> Str {
 fn serve_member(edit connection: listener.Connection, member: Member) {
   // A villager may wait a long time for friends. TCP keepalive drops a dead connection.
   connection.idle_timeout = forever
-  var refusal: Text? = none  // for the line that's arriving, once it's known to be too long
+  var reader = LineReader {}
   loop {
     output = member.take_outbox()
     connection.send(output.text)
     if output.is_last { return }
 
     connection.mark_idle()
-    bytes = next_line(edit connection, member) catch :too_long {
-      if refusal is none {
-        refusal = command.refuse_long_line(connection.buffered()[..max_line_size].utf8_lossy())
-      }
-
-      discard_line_so_far(edit connection)
-      continue
-    }
-
-    line = (bytes else continue).utf8_lossy()
-    if refusal.take() is some(advice) {
-      member.tell(advice)
-      continue
-    }
-
-    if line.is_blank() { continue }
-    parsed = command.parse(line) catch bad {
-      member.tell(bad.advice)
-      continue
-    }
-
-    match parsed {
-      :join(_, _, _) | :rejoin(_, _, _) => member.tell("You're already in a village.")
-      :act(action) => member.act(action)
-      :rules => member.tell(rules.text())
-      :help => member.tell(command.help)
-      :quit => return connection.send(member.quit().text)
+    match reader.next(edit connection, member) {
+      :nothing => {}
+      :mistake(advice) => member.tell(advice)
+      :command(:join(_, _, _) | :rejoin(_, _, _)) => member.tell("You're already in a village.")
+      :command(:act(action)) => member.act(action)
+      :command(:rules) => member.tell(rules.text())
+      :command(:help) => member.tell(command.help)
+      :command(:quit) => return connection.send(member.quit().text)
     }
   }
 }
 
-// Returns none if there's output to send first.
-fn next_line(edit connection: listener.Connection, member: Member) -> List<u8>? {
-  connection.read_line_or(max_line_size, member.changes(), () => member.has_output())
+fn interpret(bytes: [u8]) -> Input {
+  line = bytes.utf8_lossy()
+  if line.is_blank() { return :nothing }
+  parsed = command.parse(line) catch bad { return :mistake(bad.advice) }
+  :command(parsed)
+}
+
+// Reads a villager's lines. One that's too long is thrown away as it arrives, and is one mistake
+// when it ends. The advice for it depends on how it began, so that's kept meanwhile.
+type LineReader { long_line_advice: Text? = none }
+
+// Returns early, with `nothing`, if there's news to send.
+fn LineReader.next(edit self, edit connection: listener.Connection, member: Member) -> Input {
+  arrived = connection.read_line_or(
+    max_line_size,
+    member.changes(),
+    () => member.has_output(),
+  ) catch :too_long {
+    @discard_line_so_far(edit connection)
+    return :nothing
+  }
+
+  line = arrived else return :nothing
+  if @long_line_advice.take() is some(advice) { :mistake(advice) } else { interpret(line) }
 }
 
 // Unlike `skip_line`, this doesn't wait for the line to end, which would hold up the news. It keeps
 // one byte, so that the listener still times the line as unfinished.
-fn discard_line_so_far(edit connection: listener.Connection) {
+fn LineReader.discard_line_so_far(edit self, edit connection: listener.Connection) {
+  if @long_line_advice is none {
+    beginning = connection.buffered()[..max_line_size].utf8_lossy()
+    @long_line_advice = command.refuse_long_line(beginning)
+  }
+
   connection.skip(connection.buffered().find_or_end('\n') - 1)
 }
 
