@@ -60,9 +60,16 @@ pub type Game {
       and every net in old @rigging.nets { @rigging.nets.has(net) }
   }
 
-// Whether this name is a player's who hasn't left.
+// Whether this name is a player's who hasn't left. Claims say `is_playing`, and code that runs asks
+// `has_player`.
 pub spec fn Game.is_playing(self, name: Name) -> Bool {
   any seat in @seats { seat.name == name and not seat.has_left }
+}
+
+pub fn Game.has_player(self, name: Name) -> Bool {
+  claim result == @is_playing(name)
+
+  @seats.any(seat => seat.name == name and not seat.has_left)
 }
 
 // The game has gone on to this turn or beyond, and skipped only turns of players who have left.
@@ -85,12 +92,6 @@ pub fn Game.new(players: [Name], take roofs: Roofs, secret_seed: i128) -> Game {
 }
 
 pub fn Game.players(self) -> List<Name> { @seats.map(seat => seat.name) }
-
-pub fn Game.has_player(self, name: Name) -> Bool {
-  claim result == @is_playing(name)
-
-  @seats.any(seat => seat.name == name and not seat.has_left)
-}
 
 // Someone who takes the name of a player who left doesn't get that player's clue.
 pub fn Game.clue_for(self, name: Name) -> Clue? {

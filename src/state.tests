@@ -73,7 +73,7 @@ type Role = player | watcher | latecomer
 type HalfSeconds = Int where 0 <= it <= 24
 
 fn is_at_play(name: Name) -> Bool {
-  shared_state.read(Shared, state => state.villages.at("cove").is_playing(name))
+  shared_state.read(Shared, state => state.villages.at("cove").has_player(name))
 }
 
 // Ann ends the game that's under way in this manner. Until then, everyone else plays promptly.

@@ -67,7 +67,7 @@ pub type Village {
   // Joining is the only way in for a person.
   claim every method except [join, add] {
     every name: Name {
-      if @has(name) { (old self).has(name) or @has_computer(name) }
+      if @is_here(name) { (old self).is_here(name) or @has_computer(name) }
     }
   }
 
@@ -75,7 +75,7 @@ pub type Village {
   claim every method except [join, rejoin, hold_seat, add, set_link] {
     every villager in @villagers {
       (any was in old @villagers { villager.has_same_place(was) })
-        or (villager.link is :computer(_) and not (old self).has(villager.name))
+        or (villager.link is :computer(_) and not (old self).is_here(villager.name))
     }
   }
 
@@ -102,7 +102,7 @@ pub type Village {
   // A game is dropped as soon as it's over, and never waits for someone who isn't here.
   claim if @play is some(play) { not play.game.is_over() and @has_players_of(play.game) }
 
-  // Only a start, a move, a leaving or a deadline touches the game. The rest is just talk.
+  // Only a start, a move, a leaving or a deadline touches the game.
   claim every method except [
     act,
     move_computer,
@@ -123,17 +123,13 @@ pub type Village {
     }
   }
 
-spec fn Village.has(self, name: Name) -> Bool {
-  any villager in @villagers { villager.name == name }
-}
-
 spec fn Village.has_computer(self, name: Name) -> Bool {
   any villager in @villagers { villager.name == name and villager.link is :computer(_) }
 }
 
 spec fn Village.has_players_of(self, playing: Game) -> Bool {
   every name: Name {
-    if playing.is_playing(name) { @has(name) }
+    if playing.is_playing(name) { @is_here(name) }
   }
 }
 
@@ -185,7 +181,7 @@ spec fn Village.has_relayed(self, was: Village, name: Name, line: Str, now: Mono
 }
 
 spec fn Village.is_deaf_to(self, listener: Name, speaker: Name) -> Bool {
-  @is_playing(listener) and not @is_playing(speaker)
+  @has_player(listener) and not @has_player(speaker)
 }
 
 pub type JoinRefusal = needs_password | has_no_password | name_taken | village_full
@@ -201,12 +197,33 @@ pub fn Village.has_people(self) -> Bool {
   @villagers.any(villager => villager.link is not :computer(_))
 }
 
+// Claims say `is_here`, and code that runs asks `has_villager`.
+spec fn Village.is_here(self, name: Name) -> Bool {
+  any villager in @villagers { villager.name == name }
+}
+
+fn Village.has_villager(self, name: Name) -> Bool {
+  claim result == @is_here(name)
+
+  @villagers.any(villager => villager.name == name)
+}
+
+pub fn Village.has_player(self, name: Name) -> Bool {
+  claim result == (@play is some(play) and play.game.is_playing(name))
+
+  @play is some(play) and play.game.has_player(name)
+}
+
+// Whether a game is under way without this person. Until it's over, nobody is told when they come
+// or go, or they could bury a player in news.
+fn Village.is_watcher(self, name: Name) -> Bool { @play is not none and not @has_player(name) }
+
 pub fn Village.join(edit self, name: Name, password: Name?, key: Name, connection: ConnectionId) {
   spec is_right_password = (old @password) == password.map(word => Secret.new(word))
   spec has_free_place = (old @villagers).size < 4
   spec can_displace = old @play is none and any was in old @villagers { was.link is :computer(_) }
   claim succeeds
-    == (is_right_password and not (old self).has(name) and (has_free_place or can_displace))
+    == (is_right_password and not (old self).is_here(name) and (has_free_place or can_displace))
 
   // Someone without the password learns nothing of who's inside, and nobody hears of a refusal.
   claim if not is_right_password { fails :needs_password or fails :has_no_password }
@@ -241,9 +258,9 @@ pub fn Village.join(edit self, name: Name, password: Name?, key: Name, connectio
   }
 
   @check_password(password)
-  if @is_taken(name) { fail JoinRefusal.name_taken }
+  if @has_villager(name) { fail JoinRefusal.name_taken }
   if @villagers.size >= max_villagers { @make_room() }
-  if not @is_onlooker(name) { @tell_everyone("{name} arrives.") }
+  if not @is_watcher(name) { @tell_everyone("{name} arrives.") }
   @add(Villager { name, key: Secret.new(key), link: :connected(connection) })
   @tell(name, "Welcome, {name}. {@who_is_here()}")
   @tell(
@@ -329,13 +346,9 @@ pub fn Village.is_connected(self, name: Name, connection: ConnectionId) -> Bool 
   @villagers.any(villager => villager.name == name and villager.link == :connected(connection))
 }
 
-pub fn Village.is_playing(self, name: Name) -> Bool {
-  @play is some(play) and play.game.has_player(name)
-}
-
 // Whether this villager should keep their place if their connection ends now.
 pub fn Village.may_hold_seat(self, name: Name, now: MonotonicTime) -> Bool {
-  if @play is not none { return @is_playing(name) }
+  if @play is not none { return @has_player(name) }
   @last_report is some(last) and now - last.sent_at < report_grace
 }
 
@@ -375,7 +388,10 @@ fn Link.has_lapsed(self, now: MonotonicTime) -> Bool {
 
 pub fn Village.leave(edit self, name: Name, now: MonotonicTime) {
   claim @is_undisturbed_by(old self, name)
-  claim every other: Name { @has(other) == ((old self).has(other) and other != name) }
+  claim every other: Name {
+    @is_here(other) == ((old self).is_here(other) and other != name)
+  }
+
   claim if old @play is some(was) {
     spec next = game.after_leaving(was.game, name)
     if was.game.player_to_move() == name {
@@ -387,7 +403,7 @@ pub fn Village.leave(edit self, name: Name, now: MonotonicTime) {
     }
   }
 
-  if @is_onlooker(name) { return @villagers.retain(villager => villager.name != name) }
+  if @is_watcher(name) { return @villagers.retain(villager => villager.name != name) }
 
   current = @play.take()
   @see_off(name)
@@ -505,7 +521,7 @@ pub fn Village.tell(edit self, name: Name, message: Str) {
 
 fn Village.invite(edit self, host: Name, name: Name, level: Level) {
   if @play is not none { return @tell(host, under_way) }
-  if @is_taken(name) { return @tell(host, "That name is taken.") }
+  if @has_villager(name) { return @tell(host, "That name is taken.") }
   if @villagers.size >= max_villagers { return @tell(host, "The village is full.") }
 
   guest = Villager { name, key: none, link: :computer(level), outbox: Outbox.closed() }
@@ -516,8 +532,8 @@ fn Village.invite(edit self, host: Name, name: Name, level: Level) {
 fn Village.dismiss(edit self, host: Name, name: Name) {
   // It never puts a person out, or anyone during a game.
   claim every other: Name {
-    @has(other)
-      == ((old self).has(other)
+    @is_here(other)
+      == ((old self).is_here(other)
         and not (other == name and old @play is none and (old self).has_computer(name)))
   }
 
@@ -596,16 +612,16 @@ fn Village.say(edit self, name: Name, message: Message, now: MonotonicTime) {
 
   // A game under way has a player who's here, so a watcher always goes unheard by someone.
   prove if @play is some(play) {
-    play.game.player_to_move() is some(mover) and @has(mover) and @is_playing(mover)
+    play.game.player_to_move() is some(mover) and @is_here(mover) and @has_player(mover)
   }
 
   if not @may_speak(name, now) { return @tell(name, "Give the others a chance to speak.") }
 
   @count_message(name, now)
   line = speech.quote(name, message)
-  if not @is_onlooker(name) { return @tell_everyone(line) }
+  if not @is_watcher(name) { return @tell_everyone(line) }
 
-  @tell_onlookers(line)
+  @tell_watchers(line)
   @tell(name, "Only watchers heard that. Say it again after the game.")
 }
 
@@ -681,9 +697,9 @@ fn Village.tell_everyone(edit self, message: Str) {
   for edit villager in @villagers { villager.outbox.add(message) }
 }
 
-fn Village.tell_onlookers(edit self, message: Str) {
+fn Village.tell_watchers(edit self, message: Str) {
   claim if @play is some(play) {
-    onlookers_hear(old @villagers, @villagers, play.game, message)
+    watchers_hear(old @villagers, @villagers, play.game, message)
   }
 
   play = @play else return
@@ -693,7 +709,7 @@ fn Village.tell_onlookers(edit self, message: Str) {
 }
 
 fn Village.add(edit self, take newcomer: Villager) {
-  proved require @villagers.size < 4 and not @has(newcomer.name)
+  proved require @villagers.size < 4 and not @is_here(newcomer.name)
   proved require if newcomer.link is :computer(_) { newcomer.key is none }
   claim one_is_added(old @villagers, @villagers, newcomer)
 
@@ -703,19 +719,15 @@ fn Village.add(edit self, take newcomer: Villager) {
 fn Village.see_off(edit self, name: Name) {
   proved require @play is none
   claim others_hear_goodbye(old @villagers, @villagers, name)
-  claim every other: Name { @has(other) == ((old self).has(other) and other != name) }
+  claim every other: Name {
+    @is_here(other) == ((old self).is_here(other) and other != name)
+  }
 
   @villagers.retain(villager => villager.name != name)
   @tell_everyone("{name} leaves.")
 }
 
-// Whether a game is under way without this person. Until it's over, nobody is told when they come
-// or go, or they could bury a player in news.
-fn Village.is_onlooker(self, name: Name) -> Bool { @play is not none and not @is_playing(name) }
-
 fn Village.roll(self) -> List<Name> { @villagers.map(villager => villager.name) }
-
-fn Village.is_taken(self, name: Name) -> Bool { @villagers.any(villager => villager.name == name) }
 
 // Returns none unless a computer has this name.
 fn Village.level_of(self, name: Name) -> Level? {

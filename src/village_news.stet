@@ -42,7 +42,7 @@ spec fn one_hears(before: [Villager], after: [Villager], name: Name, message: St
   }
 }
 
-spec fn onlookers_hear(before: [Villager], after: [Villager], playing: Game, message: Str) -> Bool {
+spec fn watchers_hear(before: [Villager], after: [Villager], playing: Game, message: Str) -> Bool {
   opaque
   after.size == before.size and every i, was in before {
     after[i].is_same_but_for_news(was)
@@ -215,11 +215,11 @@ proof fn asides_agree(
   message: Str,
 ) {
   about have_heard_the_same(a, b, viewer),
-    onlookers_hear(a, next_a, playing, message),
-    onlookers_hear(b, next_b, twin, message)
+    watchers_hear(a, next_a, playing, message),
+    watchers_hear(b, next_b, twin, message)
   claim if have_heard_the_same(a, b, viewer)
-      and onlookers_hear(a, next_a, playing, message)
-      and onlookers_hear(b, next_b, twin, message)
+      and watchers_hear(a, next_a, playing, message)
+      and watchers_hear(b, next_b, twin, message)
       and playing.looks_like(twin, viewer) {
     have_heard_the_same(next_a, next_b, viewer)
   }

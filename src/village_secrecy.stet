@@ -50,8 +50,8 @@ pub fn joining_keeps_secrets(
   proved require one.looks_like(other, viewer)
   claim result
 
-  prove one.has(name) == other.has(name) and one.villagers.size == other.villagers.size
-  prove one.is_onlooker(name) == other.is_onlooker(name)
+  prove one.is_here(name) == other.is_here(name) and one.villagers.size == other.villagers.size
+  prove one.is_watcher(name) == other.is_watcher(name)
   is_same_answer = refusal_to_join(edit one, name, password, key, connection)
     == refusal_to_join(edit other, name, password, key, connection)
 
@@ -262,7 +262,7 @@ fn saying_keeps_secrets(
   claim result
 
   proof if one.play is some(a) and other.play is some(b) { views_agree(a.game, b.game, viewer) }
-  prove one.is_onlooker(name) == other.is_onlooker(name)
+  prove one.is_watcher(name) == other.is_watcher(name)
   prove one.may_speak(name, now) == other.may_speak(name, now)
   one.act(name, :say(message), now)
   other.act(name, :say(message), now)
@@ -310,7 +310,7 @@ pub fn waiting_keeps_secrets(
 }
 
 // `message` is a reply that doesn't come from the game, such as the rules.
-pub fn talking_keeps_secrets(
+pub fn telling_keeps_secrets(
   edit one: Village,
   edit other: Village,
   viewer: Name,
