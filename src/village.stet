@@ -6,10 +6,10 @@ import random
 import ./chart
 import ./command { Action }
 import ./computer { Knowledge, Level }
-import ./game { Game, Plan, Refusal }
+import ./game { Game, Plan }
 import ./names { Name }
+import ./narration
 import ./outbox { Outbox }
-import ./report
 import ./roofs
 import ./secrets { Secret }
 import ./speech { Message, Pace }
@@ -474,7 +474,7 @@ pub fn Village.move_computer(edit self, now: MonotonicTime) {
   @act(name, computer_action(playing, name, level, fresh_seed()), now)
 }
 
-// The computer is given just what `view` shows a player.
+// The computer is given just what `narration.view` shows a player.
 fn computer_action(playing: Game, name: Name, level: Level, seed: Int) -> Action {
   claim result is :pass or (result is :string(plan) and playing.is_legal(plan))
 
@@ -574,7 +574,7 @@ fn Village.begin_game(edit self, take fresh: Game, now: MonotonicTime) {
     fresh.is_over()
   }
 
-  @tell_everyone(announcement(fresh))
+  @tell_everyone(narration.announcement(fresh))
   @show_new_game(fresh)
   @begin_turn(fresh, now)
 }
@@ -584,27 +584,29 @@ fn Village.show_new_game(edit self, fresh: Game) {
   claim others_see(old @villagers, @villagers, fresh)
 
   for edit villager in @villagers {
-    if fresh.player_to_move() != villager.name { villager.outbox.add(view(fresh, villager.name)) }
+    if fresh.player_to_move() != villager.name {
+      villager.outbox.add(narration.view(fresh, villager.name))
+    }
   }
 }
 
 fn Village.string(edit self, name: Name, plan: Plan, now: MonotonicTime) {
   var playing = @play?.game else return @tell(name, no_game)
-  net = playing.string(name, plan) catch refusal { return @tell(name, explain(refusal)) }
+  net = playing.string(name, plan) catch refusal { return @tell(name, narration.explain(refusal)) }
   @tell_everyone("Up goes {chart.describe(net)}.")
   @begin_turn(playing, now)
 }
 
 fn Village.pass(edit self, name: Name, now: MonotonicTime) {
   var playing = @play?.game else return @tell(name, no_game)
-  playing.pass(name) catch refusal { return @tell(name, explain(refusal)) }
+  playing.pass(name) catch refusal { return @tell(name, narration.explain(refusal)) }
   @tell_everyone("{name} passes.")
   @begin_turn(playing, now)
 }
 
 fn Village.look(edit self, name: Name) {
   playing = @play?.game else return @tell(name, "{@who_is_here()}\n{no_game}")
-  @tell(name, "{view(playing, name)}\n{whose_turn(playing, name)}")
+  @tell(name, "{narration.view(playing, name)}\n{narration.whose_turn(playing, name)}")
 }
 
 fn Village.say(edit self, name: Name, message: Message, now: MonotonicTime) {
@@ -655,12 +657,7 @@ fn Village.begin_turn(edit self, take playing: Game, now: MonotonicTime) {
   }
 
   if playing.burst() is some((burst, after)) {
-    ending = """
-      The waterspout bursts over {burst.eye.name()}, and it rains fish!
-      {chart.after_the_storm(burst.shower, playing.rigging)}
-      {report.story(after, playing.players())}
-      Type start to play again.
-      """
+    ending = narration.ending(playing, burst, after)
     @tell_everyone(ending)
     @announce_watchers(playing)
     @last_report = Report { text: ending, sent_at: now }
@@ -668,7 +665,10 @@ fn Village.begin_turn(edit self, take playing: Game, now: MonotonicTime) {
     return
   }
 
-  for edit villager in @villagers { villager.outbox.add(turn_news(playing, villager.name)) }
+  for edit villager in @villagers {
+    villager.outbox.add(narration.turn_news(playing, villager.name))
+  }
+
   @play = Play { game: playing, turn_ends: now + turn_time }
 }
 
@@ -746,45 +746,4 @@ fn Villager.title(self) -> Text {
 fn Village.position_of(self, name: Name) -> Size {
   @villagers.find_where(villager => villager.name == name)
     else panic("a connected villager is in the village")
-}
-
-fn announcement(fresh: Game) -> Text {
-  "A waterspout is coming! Order of play: {fresh.players().join(", ")}."
-}
-
-// The map as this villager may see it, with their clue if they have one.
-fn view(playing: Game, name: Name) -> Text {
-  clue = playing.clue_for(name)
-  map = chart.before_the_storm(playing.roofs, playing.rigging, clue)
-  known = clue else return map
-  suspects = known.suspects().map(square => square.name()).join(" ")
-  "{map}\nYour clue: {known.bearing.omen}.\nThe spout will burst over one of {suspects}."
-}
-
-// What a villager is told when a turn begins.
-fn turn_news(playing: Game, name: Name) -> Text {
-  turn = whose_turn(playing, name)
-  if playing.player_to_move() == name { "{view(playing, name)}\n{turn}" } else { turn }
-}
-
-fn whose_turn(playing: Game, listener: Name) -> Text {
-  mover = playing.player_to_move() else panic("a finished game is dropped")
-  progress = "{playing.round()} of {game.turns_each}"
-  if mover == listener {
-    "Your turn ({progress}). Type net ROOF ROOF wide|small [HEIGHT], or pass."
-  } else {
-    "It's {mover}'s turn ({progress})."
-  }
-}
-
-fn explain(refusal: Refusal) -> Text {
-  match refusal {
-    :not_your_turn => "It isn't your turn."
-    :one_rooftop => "A net needs two different rooftops."
-    :too_large(mesh, square_count) => {
-      "That's {square_count} squares, and a {mesh.name} net covers at most {mesh.max_squares}."
-    }
-    :too_high(shorter_pole) => "The shorter of those poles is only {shorter_pole} high."
-    :tangled(other) => "That would tangle with {chart.describe(other)}."
-  }
 }

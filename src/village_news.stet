@@ -86,8 +86,8 @@ spec fn all_hear_of_turn(before: [Villager], after: [Villager], playing: Game) -
   opaque
   after.size == before.size and every i, was in before {
     after[i].is_same_but_for_news(was)
-      and turn_news(playing, was.name) returns _
-      and after[i].outbox == added(was.outbox, turn_news(playing, was.name))
+      and narration.turn_news(playing, was.name) returns _
+      and after[i].outbox == added(was.outbox, narration.turn_news(playing, was.name))
   }
 }
 
@@ -99,8 +99,8 @@ spec fn others_see(before: [Villager], after: [Villager], fresh: Game) -> Bool {
       and if fresh.player_to_move() == was.name {
         after[i].outbox == was.outbox
       } else {
-        view(fresh, was.name) returns _
-          and after[i].outbox == added(was.outbox, view(fresh, was.name))
+        narration.view(fresh, was.name) returns _
+          and after[i].outbox == added(was.outbox, narration.view(fresh, was.name))
       }
   }
 }
@@ -160,9 +160,19 @@ proof fn views_agree(one: Game, other: Game, viewer: Name) {
   claim one.player_to_move() == other.player_to_move()
   claim one.players() == other.players()
   claim every name: Name { one.is_playing(name) == other.is_playing(name) }
-  claim if view(one, viewer) returns a and view(other, viewer) returns b { a == b }
-  claim if whose_turn(one, viewer) returns a and whose_turn(other, viewer) returns b { a == b }
-  claim if turn_news(one, viewer) returns a and turn_news(other, viewer) returns b { a == b }
+  claim if narration.view(one, viewer) returns a and narration.view(other, viewer) returns b {
+    a == b
+  }
+
+  claim if narration.whose_turn(one, viewer) returns a
+      and narration.whose_turn(other, viewer) returns b {
+    a == b
+  }
+
+  claim if narration.turn_news(one, viewer) returns a
+      and narration.turn_news(other, viewer) returns b {
+    a == b
+  }
 }
 
 proof fn news_agrees(
