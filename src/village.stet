@@ -519,6 +519,33 @@ pub fn Village.tell(edit self, name: Name, message: Str) {
   @villagers[@position_of(name)].outbox.add(message)
 }
 
+fn Village.tell_everyone(edit self, message: Str) {
+  claim all_hear(old @villagers, @villagers, message)
+
+  tell_each(edit @villagers, message, _ => true)
+}
+
+fn Village.tell_others(edit self, name: Name, message: Str) {
+  claim others_hear(old @villagers, @villagers, name, message)
+
+  tell_each(edit @villagers, message, listener => listener != name)
+}
+
+fn Village.tell_watchers(edit self, message: Str) {
+  claim if @play is some(play) {
+    watchers_hear(old @villagers, @villagers, play.game, message)
+  }
+
+  play = @play else return
+  tell_each(edit @villagers, message, listener => not play.game.has_player(listener))
+}
+
+fn tell_each(edit villagers: [Villager], message: Str, should_hear: fn(Name) -> Bool) {
+  for edit villager in villagers {
+    if should_hear(villager.name) { villager.outbox.add(message) }
+  }
+}
+
 fn Village.invite(edit self, host: Name, name: Name, level: Level) {
   if @play is not none { return @tell(host, under_way) }
   if @has_villager(name) { return @tell(host, "That name is taken.") }
@@ -680,31 +707,6 @@ fn Village.announce_watchers(edit self, finished: Game) {
     invariant all_hear_of_watchers(old @villagers, @villagers, names[..done], finished)
 
     if not finished.has_player(name) { @tell_others(name, "{name} arrives.") }
-  }
-}
-
-fn Village.tell_others(edit self, name: Name, message: Str) {
-  claim others_hear(old @villagers, @villagers, name, message)
-
-  for edit villager in @villagers {
-    if villager.name != name { villager.outbox.add(message) }
-  }
-}
-
-fn Village.tell_everyone(edit self, message: Str) {
-  claim all_hear(old @villagers, @villagers, message)
-
-  for edit villager in @villagers { villager.outbox.add(message) }
-}
-
-fn Village.tell_watchers(edit self, message: Str) {
-  claim if @play is some(play) {
-    watchers_hear(old @villagers, @villagers, play.game, message)
-  }
-
-  play = @play else return
-  for edit villager in @villagers {
-    if not play.game.has_player(villager.name) { villager.outbox.add(message) }
   }
 }
 
