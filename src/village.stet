@@ -112,11 +112,13 @@ pub type Village {
     string,
     pass,
     begin_game,
+    continue_or_end_game,
     begin_turn,
+    end_game,
   ] { identical(@play, old @play) }
 
   // Nothing gives the player to move more time, or starts their game again.
-  claim every method except [begin_turn, begin_game] {
+  claim every method except [begin_game, continue_or_end_game, begin_turn] {
     if old @play is some(was) and @play is some(play) {
       play.game.turns_taken > was.game.turns_taken
         or (play.game.turns_taken == was.game.turns_taken and play.turn_ends == was.turn_ends)
@@ -411,7 +413,7 @@ pub fn Village.leave(edit self, name: Name, now: MonotonicTime) {
   var play = current else return
   was_to_move = play.game.player_to_move() == name
   play.game.leave(name)
-  if was_to_move { @begin_turn(play.game, now) } else { @play = play }
+  if was_to_move { @continue_or_end_game(play.game, now) } else { @play = play }
 }
 
 pub fn Village.act(edit self, name: Name, action: Action, now: MonotonicTime) {
@@ -603,7 +605,7 @@ fn Village.begin_game(edit self, take fresh: Game, now: MonotonicTime) {
 
   @tell_everyone(narration.announcement(fresh))
   @show_new_game(fresh)
-  @begin_turn(fresh, now)
+  @continue_or_end_game(fresh, now)
 }
 
 // The first player gets their map with their turn.
@@ -621,14 +623,14 @@ fn Village.string(edit self, name: Name, plan: Plan, now: MonotonicTime) {
   var playing = @play?.game else return @tell(name, no_game)
   net = playing.string(name, plan) catch refusal { return @tell(name, narration.explain(refusal)) }
   @tell_everyone("Up goes {chart.describe(net)}.")
-  @begin_turn(playing, now)
+  @continue_or_end_game(playing, now)
 }
 
 fn Village.pass(edit self, name: Name, now: MonotonicTime) {
   var playing = @play?.game else return @tell(name, no_game)
   playing.pass(name) catch refusal { return @tell(name, narration.explain(refusal)) }
   @tell_everyone("{name} passes.")
-  @begin_turn(playing, now)
+  @continue_or_end_game(playing, now)
 }
 
 fn Village.look(edit self, name: Name) {
@@ -664,8 +666,7 @@ fn Village.count_message(edit self, name: Name, now: MonotonicTime) {
   @villagers[@position_of(name)].pace.record(now)
 }
 
-// Tells everyone whose turn it is now, or ends the game if there are no turns left.
-fn Village.begin_turn(edit self, take playing: Game, now: MonotonicTime) {
+fn Village.continue_or_end_game(edit self, take playing: Game, now: MonotonicTime) {
   proved require @has_players_of(playing)
   claim if @play is some(play) {
     identical(play.game, playing) and play.turn_ends == now + 2m
@@ -674,29 +675,45 @@ fn Village.begin_turn(edit self, take playing: Game, now: MonotonicTime) {
   }
 
   claim if not playing.is_over() { all_hear_of_turn(old @villagers, @villagers, playing) }
-
-  // Everyone hears the report, and then of each other watcher. The report is kept without those.
-  claim if playing.is_over() {
-    @last_report is some(last) and last.sent_at == now and every i, was in old @villagers {
-      @villagers[i].outbox
-        == with_arrivals(added(was.outbox, last.text), was.name, (old self).roll(), playing)
-    }
-  }
+  claim if playing.is_over() { @has_reported(old self, playing, now) }
 
   if playing.burst() is some((burst, after)) {
-    ending = narration.ending(playing, burst, after)
-    @tell_everyone(ending)
-    @announce_watchers(playing)
-    @last_report = Report { text: ending, sent_at: now }
-    @play = none
-    return
+    @end_game(playing, narration.ending(playing, burst, after), now)
+  } else {
+    @begin_turn(playing, now)
   }
+}
+
+fn Village.begin_turn(edit self, take playing: Game, now: MonotonicTime) {
+  proved require @has_players_of(playing) and not playing.is_over()
+  claim @play is some(play) and identical(play.game, playing) and play.turn_ends == now + 2m
+  claim all_hear_of_turn(old @villagers, @villagers, playing)
 
   for edit villager in @villagers {
     villager.outbox.add(narration.turn_news(playing, villager.name))
   }
 
   @play = Play { game: playing, turn_ends: now + turn_time }
+}
+
+// Everyone hears the report, and then of each other watcher. The report is kept without those.
+spec fn Village.has_reported(self, was: Village, finished: Game, now: MonotonicTime) -> Bool {
+  @last_report is some(last)
+    and last.sent_at == now
+    and @villagers.size == was.villagers.size
+    and every i, one in was.villagers {
+      @villagers[i].outbox
+        == with_arrivals(added(one.outbox, last.text), one.name, was.roll(), finished)
+    }
+}
+
+fn Village.end_game(edit self, finished: Game, take report: Text, now: MonotonicTime) {
+  claim @play is none and @has_reported(old self, finished, now)
+
+  @tell_everyone(report)
+  @announce_watchers(finished)
+  @last_report = Report { text: report, sent_at: now }
+  @play = none
 }
 
 fn Village.announce_watchers(edit self, finished: Game) {
