@@ -1,6 +1,6 @@
 // The people and computers in one village, the game that they're playing, and what each of them is
 // told.
-part village_secrecy, village_news
+part village_joining, village_news, village_secrecy
 
 import random
 import ./chart
@@ -42,11 +42,6 @@ spec fn Villager.has_same_place(self, other: Villager) -> Bool {
 
 spec fn Villager.is_same_but_for_news(self, other: Villager) -> Bool {
   @has_same_place(other) and @pace == other.pace
-}
-
-// Villagers are listed in the order that they arrived.
-spec fn latest_computer(villagers: [Villager]) -> Int? {
-  villagers.find_last_where(villager => villager.link is :computer(_))
 }
 
 // A game that's under way, and when the player to move runs out of time.
@@ -186,7 +181,6 @@ spec fn Village.is_deaf_to(self, listener: Name, speaker: Name) -> Bool {
   @has_player(listener) and not @has_player(speaker)
 }
 
-pub type JoinRefusal = needs_password | has_no_password | name_taken | village_full
 pub data NoPlaceKept {}
 
 pub fn Village.new(take name: Name, password: Name?) -> Village {
@@ -219,82 +213,6 @@ pub fn Village.has_player(self, name: Name) -> Bool {
 // Whether a game is under way without this person. Until it's over, nobody is told when they come
 // or go, or they could bury a player in news.
 fn Village.is_watcher(self, name: Name) -> Bool { @play is not none and not @has_player(name) }
-
-pub fn Village.join(edit self, name: Name, password: Name?, key: Name, connection: ConnectionId) {
-  spec is_right_password = (old @password) == password.map(word => Secret.new(word))
-  spec has_free_place = (old @villagers).size < 4
-  spec can_displace = old @play is none and any was in old @villagers { was.link is :computer(_) }
-  claim succeeds
-    == (is_right_password and not (old self).is_here(name) and (has_free_place or can_displace))
-
-  // Someone without the password learns nothing of who's inside, and nobody hears of a refusal.
-  claim if not is_right_password { fails :needs_password or fails :has_no_password }
-  claim if fails { identical(self, old self) }
-  claim identical(@play, old @play)
-  claim @is_undisturbed_by(old self, name)
-
-  // The key is the newcomer's alone, and the others are told at most their name.
-  claim if succeeds {
-    @villagers.last() is some(newcomer)
-      and newcomer.name == name
-      and newcomer.key == Secret.new(key)
-      and newcomer.link == :connected(connection)
-  }
-
-  claim if succeeds and has_free_place {
-    @villagers.size == (old @villagers).size + 1 and every i, was in old @villagers {
-      @villagers[i].is_same_but_for_news(was)
-        and (@villagers[i].outbox == was.outbox
-          or @villagers[i].outbox == added(was.outbox, "{name} arrives."))
-    }
-  }
-
-  // In a full village only the latest computer loses its place, and the others hear that first.
-  claim if succeeds and not has_free_place {
-    @villagers.size == 4 and latest_computer(old @villagers) is some(at) and every i in 0..3 {
-      spec was = (old @villagers)[if i < at { i } else { i + 1 }]
-      spec goodbye = "{(old @villagers)[at].name} leaves."
-      @villagers[i].is_same_but_for_news(was)
-        and @villagers[i].outbox == added(added(was.outbox, goodbye), "{name} arrives.")
-    }
-  }
-
-  @check_password(password)
-  if @has_villager(name) { fail JoinRefusal.name_taken }
-  if @villagers.size >= max_villagers { @make_room() }
-  if not @is_watcher(name) { @tell_everyone("{name} arrives.") }
-  @add(Villager { name, key: Secret.new(key), link: :connected(connection) })
-  @tell(name, "Welcome, {name}. {@who_is_here()}")
-  @tell(
-    name,
-    if @play is none { no_game } else { "A game is under way. You can watch, and play the next." },
-  )
-  if @password is not none {
-    @tell(name, "This village is closed. Its password is the word after your name.")
-  }
-
-  @tell(name, "If you're cut off, type: rejoin {@name} {name} {key}")
-}
-
-// Between games, the most recently invited computer gives up its place to a person.
-fn Village.make_room(edit self) {
-  claim if succeeds { others_see_computer_go(old @villagers, @villagers) }
-
-  if @play is not none { fail JoinRefusal.village_full }
-  latest = @villagers.find_last_where(villager => villager.link is :computer(_))
-    else fail JoinRefusal.village_full
-  gone = @villagers.remove(latest)
-  @tell_everyone("{gone.name} leaves.")
-}
-
-fn Village.check_password(self, given: Name?) {
-  match @password {
-    none => if given is not none { fail JoinRefusal.has_no_password }
-    some(password) => {
-      if not (given is some(guess) and password.matches(guess)) { fail JoinRefusal.needs_password }
-    }
-  }
-}
 
 // Gives the villager's place to a new connection, which is brought up to date in place of any news
 // that was waiting.
@@ -386,34 +304,6 @@ pub fn Village.lapsed(self, now: MonotonicTime) -> List<Name> {
 
 fn Link.has_lapsed(self, now: MonotonicTime) -> Bool {
   self is :cut_off(held_until) and now >= held_until
-}
-
-pub fn Village.leave(edit self, name: Name, now: MonotonicTime) {
-  claim @is_undisturbed_by(old self, name)
-  claim every other: Name {
-    @is_here(other) == ((old self).is_here(other) and other != name)
-  }
-
-  claim if old @play is some(was) {
-    spec next = game.after_leaving(was.game, name)
-    if was.game.player_to_move() == name {
-      @has_ended_turn(was, next, now)
-    } else {
-      @play is some(play)
-        and identical(play.game, next)
-        and next.turns_taken == was.game.turns_taken
-    }
-  }
-
-  if @is_watcher(name) { return @villagers.retain(villager => villager.name != name) }
-
-  current = @play.take()
-  @see_off(name)
-
-  var play = current else return
-  was_to_move = play.game.player_to_move() == name
-  play.game.leave(name)
-  if was_to_move { @continue_or_end_game(play.game, now) } else { @play = play }
 }
 
 pub fn Village.act(edit self, name: Name, action: Action, now: MonotonicTime) {
@@ -725,25 +615,6 @@ fn Village.announce_watchers(edit self, finished: Game) {
 
     if not finished.has_player(name) { @tell_others(name, "{name} arrives.") }
   }
-}
-
-fn Village.add(edit self, take newcomer: Villager) {
-  proved require @villagers.size < 4 and not @is_here(newcomer.name)
-  proved require if newcomer.link is :computer(_) { newcomer.key is none }
-  claim one_is_added(old @villagers, @villagers, newcomer)
-
-  @villagers.push(newcomer)
-}
-
-fn Village.see_off(edit self, name: Name) {
-  proved require @play is none
-  claim others_hear_goodbye(old @villagers, @villagers, name)
-  claim every other: Name {
-    @is_here(other) == ((old self).is_here(other) and other != name)
-  }
-
-  @villagers.retain(villager => villager.name != name)
-  @tell_everyone("{name} leaves.")
 }
 
 fn Village.roll(self) -> List<Name> { @villagers.map(villager => villager.name) }
