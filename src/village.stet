@@ -1,6 +1,6 @@
 // The people and computers in one village, the game that they're playing, and what each of them is
 // told.
-part village_joining, village_news, village_secrecy
+part village_joining, village_news, village_seats, village_secrecy
 
 import random
 import ./chart
@@ -17,8 +17,6 @@ import ./spout
 
 pub const max_villagers = spout.Bearing.all.size  // Each needs a clue of a different bearing.
 pub const turn_time = 2m
-const hold_time = 60s
-const report_grace = 10s  // A dead connection may only come to light when the report is sent to it.
 
 const no_game = "The sky is clear. Type start when everyone is here."
 const under_way = "A game is already under way."
@@ -181,8 +179,6 @@ spec fn Village.is_deaf_to(self, listener: Name, speaker: Name) -> Bool {
   @has_player(listener) and not @has_player(speaker)
 }
 
-pub data NoPlaceKept {}
-
 pub fn Village.new(take name: Name, password: Name?) -> Village {
   claim result.password == password.map(word => Secret.new(word))
 
@@ -213,98 +209,6 @@ pub fn Village.has_player(self, name: Name) -> Bool {
 // Whether a game is under way without this person. Until it's over, nobody is told when they come
 // or go, or they could bury a player in news.
 fn Village.is_watcher(self, name: Name) -> Bool { @play is not none and not @has_player(name) }
-
-// Gives the villager's place to a new connection, which is brought up to date in place of any news
-// that was waiting.
-pub fn Village.rejoin(
-  edit self,
-  name: Name,
-  key: Str,
-  connection: ConnectionId,
-  now: MonotonicTime,
-) {
-  claim succeeds == any was in old @villagers {
-    was.name == name
-      and was.key is some(secret)
-      and key == secret.spelling()
-      and if was.link is :cut_off(held_until) { now < held_until }
-  }
-
-  claim if (old self).has_computer(name) { fails }
-  claim if fails { identical(self, old self) }
-
-  // Nobody else hears of it, or loses their place.
-  claim if succeeds {
-    @villagers.size == (old @villagers).size and every i, was in old @villagers {
-      if was.name == name {
-        @villagers[i].is_same_but_for_news(Villager { ..was, link: :connected(connection) })
-      } else {
-        @villagers[i] == was
-      }
-    }
-  }
-
-  if not @keeps_place_for(name, key, now) { fail NoPlaceKept {} }
-
-  @set_link(name, :connected(connection))
-  _ = @take_outbox(name)
-  @tell(name, "Welcome back, {name}.")
-
-  // The report may have gone to a connection that had died unnoticed.
-  if @play is none and @last_report is some(missed) { @tell(name, missed.text) }
-  @look(name)
-}
-
-fn Village.keeps_place_for(self, name: Name, key: Str, now: MonotonicTime) -> Bool {
-  @villagers.any(one => {
-    secret = one.key else return false
-    one.name == name and secret.matches(key) and not one.link.has_lapsed(now)
-  })
-}
-
-pub fn Village.is_connected(self, name: Name, connection: ConnectionId) -> Bool {
-  @villagers.any(villager => villager.name == name and villager.link == :connected(connection))
-}
-
-// Whether this villager should keep their place if their connection ends now.
-pub fn Village.may_hold_seat(self, name: Name, now: MonotonicTime) -> Bool {
-  if @play is not none { return @has_player(name) }
-  @last_report is some(last) and now - last.sent_at < report_grace
-}
-
-// The village goes on just as if they were still connected.
-pub fn Village.hold_seat(edit self, name: Name, now: MonotonicTime) {
-  require @may_hold_seat(name, now)
-  claim one_is_relinked(old @villagers, @villagers, name, :cut_off(now + 60s))
-
-  @set_link(name, :cut_off(now + hold_time))
-}
-
-fn Village.set_link(edit self, name: Name, link: Link) {
-  proved require link is not :computer(_)
-  claim one_is_relinked(old @villagers, @villagers, name, link)
-
-  @villagers[@position_of(name)].link = link
-}
-
-pub fn Village.held_seat_count(self) -> Int {
-  @villagers.count(villager => villager.link is :cut_off(_))
-}
-
-// Those who have been cut off for too long, and have yet to be made to leave.
-pub fn Village.lapsed(self, now: MonotonicTime) -> List<Name> {
-  claim every name: Name {
-    result.has(name) == any villager in @villagers {
-      villager.name == name and villager.link is :cut_off(held_until) and held_until <= now
-    }
-  }
-
-  @villagers.filter(villager => villager.link.has_lapsed(now)).map(villager => villager.name)
-}
-
-fn Link.has_lapsed(self, now: MonotonicTime) -> Bool {
-  self is :cut_off(held_until) and now >= held_until
-}
 
 pub fn Village.act(edit self, name: Name, action: Action, now: MonotonicTime) {
   // A turn ends when its own player passes or asks for a legal net. Nothing else touches the game.
