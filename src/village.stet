@@ -1,6 +1,6 @@
 // The people and computers in one village, the game that they're playing, and what each of them is
 // told.
-part village_joining, village_news, village_seats, village_secrecy
+part village_computers, village_joining, village_news, village_seats, village_secrecy
 
 import random
 import ./chart
@@ -244,41 +244,6 @@ pub fn Village.act(edit self, name: Name, action: Action, now: MonotonicTime) {
   }
 }
 
-pub fn Village.is_computers_turn(self) -> Bool {
-  claim result == (@play?.game.player_to_move() is some(name) and @has_computer(name))
-
-  @play?.game.player_to_move() is some(name) and @level_of(name) is not none
-}
-
-// If it's a computer's turn, it moves by the same route as a person.
-pub fn Village.move_computer(edit self, now: MonotonicTime) {
-  // Its move is never refused, so its turn always ends. It never moves for a person.
-  claim if old @play is some(was) and (old self).is_computers_turn() {
-    if @play is some(play) { play.game.turns_taken > was.game.turns_taken }
-  } else {
-    identical(self, old self)
-  }
-
-  // Its luck is its own, and has nothing to do with the seed that the spout came from.
-  claim before computer_action(_, _, _, seed) {
-    last Random.below(_) returned drawn and drawn == seed
-  }
-
-  playing = @play?.game else return
-  name = playing.player_to_move() else panic("a finished game is dropped")
-  level = @level_of(name) else return
-  @act(name, computer_action(playing, name, level, fresh_seed()), now)
-}
-
-// The computer is given just what `narration.view` shows a player.
-fn computer_action(playing: Game, name: Name, level: Level, seed: Int) -> Action {
-  claim result is :pass or (result is :string(plan) and playing.is_legal(plan))
-
-  clue = playing.clue_for(name) else panic("a player has a clue")
-  known = Knowledge { name, roofs: playing.roofs, rigging: playing.rigging, clue }
-  if computer.choose(level, known, seed) is some(plan) { :string(plan) } else { :pass }
-}
-
 pub fn Village.is_turn_overdue(self, now: MonotonicTime) -> Bool {
   @play is some(play) and now >= play.turn_ends
 }
@@ -340,29 +305,6 @@ fn tell_each(edit villagers: [Villager], message: Str, should_hear: fn(Name) -> 
   for edit villager in villagers {
     if should_hear(villager.name) { villager.outbox.add(message) }
   }
-}
-
-fn Village.invite(edit self, host: Name, name: Name, level: Level) {
-  if @play is not none { return @tell(host, under_way) }
-  if @has_villager(name) { return @tell(host, "That name is taken.") }
-  if @villagers.size >= max_villagers { return @tell(host, "The village is full.") }
-
-  guest = Villager { name, key: none, link: :computer(level), outbox: Outbox.closed() }
-  @tell_everyone("{guest.title()} arrives.")
-  @add(guest)
-}
-
-fn Village.dismiss(edit self, host: Name, name: Name) {
-  // It never puts a person out, or anyone during a game.
-  claim every other: Name {
-    @is_here(other)
-      == ((old self).is_here(other)
-        and not (other == name and old @play is none and (old self).has_computer(name)))
-  }
-
-  if @play is not none { return @tell(host, under_way) }
-  if @level_of(name) is none { return @tell(host, "No computer has that name.") }
-  @see_off(name)
 }
 
 fn Village.start(edit self, name: Name, now: MonotonicTime) {
@@ -522,12 +464,6 @@ fn Village.announce_watchers(edit self, finished: Game) {
 }
 
 fn Village.roll(self) -> List<Name> { @villagers.map(villager => villager.name) }
-
-// Returns none unless a computer has this name.
-fn Village.level_of(self, name: Name) -> Level? {
-  villager = try @villagers.first_where(one => one.name == name)
-  if villager.link is :computer(level) { level } else { none }
-}
 
 fn Village.who_is_here(self) -> Text {
   "In the village: {@villagers.map(villager => villager.title()).join(", ")}."
