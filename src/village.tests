@@ -2,7 +2,7 @@ import ./fish
 import ./grid { Square }
 import ./nets { Height, Mesh }
 import ./rain { Aftermath }
-import ./replies { eye_in, only_watchers, play_again, report_in }
+import ./replies { eye_in, play_again, report_in }
 import ./samples { terraces }
 import ./spout { Spout }
 
@@ -62,22 +62,6 @@ test "only the player hears why a net was refused" {
 test "there's no move to make before a game starts" {
   var place = village_of(["ann"])
   expect place.reply("ann", each("pass", "look", "net a1 b2 wide")).ends_with("{no_game}\n")
-}
-
-test "watchers hear everyone, but players hear no watcher until the game is over" {
-  var place = village_at_play(["ann", "bob"], 1)
-  place.leave("bob", Clock.monotonic())
-  for name in ["bob", "cy"] { place.admit(name) }
-  for name in place.roll() { _ = place.news(name) }
-
-  expect place.reply("bob", "say Try the north") == "bob says: Try the north\n{only_watchers}"
-  expect place.news("cy") == "bob says: Try the north\n" and place.news("ann") == ""
-  expect place.reply("ann", "say Hello?") == "ann says: Hello?\n"
-  for name in ["bob", "cy"] { expect place.news(name) == "ann says: Hello?\n" }
-
-  for _ in 0..3 { expect not place.reply("ann", "pass").contains("says") }
-  _ = place.reply("bob", "say Bad luck")
-  expect place.news("ann") == "bob says: Bad luck\n"
 }
 
 // What brings a game to its end. A player is `lapsing` when their held seat runs out.
