@@ -1,8 +1,8 @@
 // The people and computers in one village, the game that they're playing, and what each of them is
 // told.
+part village_changes
 part village_computers
 part village_joining
-part village_news
 part village_seats
 part village_secrecy
 part village_talk

@@ -4,6 +4,13 @@
 // A new way to change a village needs a function here too.
 part of village
 
+spec fn have_heard_the_same(ones: [Villager], others: [Villager], viewer: Name) -> Bool {
+  opaque
+  ones.size == others.size and every i, one in ones {
+    one.is_same_but_for_news(others[i]) and (one.name != viewer or one.outbox == others[i].outbox)
+  }
+}
+
 // The same people are in both, the viewer has been told the same, and their games look alike.
 spec fn Village.looks_like(self, other: Village, viewer: Name) -> Bool {
   have_heard_the_same(@villagers, other.villagers, viewer)
@@ -18,6 +25,54 @@ spec fn Village.looks_like(self, other: Village, viewer: Name) -> Bool {
 // The burst ends the secrets, and comes at the same moment in both.
 spec fn burst_together_or_look_alike(one: Village, other: Village, viewer: Name) -> Bool {
   (one.play is none and other.play is none) or one.looks_like(other, viewer)
+}
+
+// All that a game gives the viewer to read is the same in both.
+proof fn views_agree(one: Game, other: Game, viewer: Name) {
+  require one.looks_like(other, viewer)
+  claim one.clue_for(viewer) == other.clue_for(viewer)
+  claim one.player_to_move() == other.player_to_move()
+  claim one.players() == other.players()
+  claim every name: Name { one.is_playing(name) == other.is_playing(name) }
+  claim if narration.view(one, viewer) returns a and narration.view(other, viewer) returns b {
+    a == b
+  }
+
+  claim if narration.whose_turn(one, viewer) returns a
+      and narration.whose_turn(other, viewer) returns b {
+    a == b
+  }
+
+  claim if narration.turn_news(one, viewer) returns a
+      and narration.turn_news(other, viewer) returns b {
+    a == b
+  }
+}
+
+// Both give the same "In the village:", and would put out the same computer for a newcomer.
+proof fn rolls_agree(ones: [Villager], others: [Villager], viewer: Name) {
+  about have_heard_the_same(ones, others, viewer)
+  claim if have_heard_the_same(ones, others, viewer) {
+    ones.map(one => one.title()) == others.map(one => one.title())
+      and latest_computer(ones) == latest_computer(others)
+  }
+}
+
+// The viewer has still heard the same once this villager is taken out of both.
+proof fn filters_agree(ones: [Villager], others: [Villager], viewer: Name, name: Name) {
+  require have_heard_the_same(ones, others, viewer)
+  claim have_heard_the_same(
+    ones.filter(one => one.name != name),
+    others.filter(one => one.name != name),
+    viewer,
+  )
+}
+
+// The same held seats have run out in both.
+proof fn lapses_agree(ones: [Villager], others: [Villager], viewer: Name, now: MonotonicTime) {
+  require have_heard_the_same(ones, others, viewer)
+  claim ones.filter(one => one.link.has_lapsed(now)).map(one => one.name)
+    == others.filter(one => one.link.has_lapsed(now)).map(one => one.name)
 }
 
 pub fn beginning_keeps_secrets(

@@ -20,6 +20,16 @@ fn Village.tell_others(edit self, name: Name, message: Str) {
   tell_each(edit @villagers, message, listener => listener != name)
 }
 
+// This is only used after the burst, when there are no secrets left, so it needs no lemma in
+// village_changes.stet.
+spec fn others_hear(before: [Villager], after: [Villager], name: Name, message: Str) -> Bool {
+  opaque
+  after.size == before.size and every i, was in before {
+    after[i].is_same_but_for_news(was)
+      and after[i].outbox == if was.name == name { was.outbox } else { added(was.outbox, message) }
+  }
+}
+
 fn Village.tell_watchers(edit self, message: Str) {
   claim if @play is some(play) {
     watchers_hear(old @villagers, @villagers, play.game, message)

@@ -123,17 +123,6 @@ fn Village.begin_turn(edit self, take playing: Game, now: MonotonicTime) {
   @play = Play { game: playing, turn_ends: now + turn_time }
 }
 
-// Everyone hears the report, and then of each other watcher. The report is kept without those.
-spec fn Village.has_reported(self, was: Village, finished: Game, now: MonotonicTime) -> Bool {
-  @last_report is some(last)
-    and last.sent_at == now
-    and @villagers.size == was.villagers.size
-    and every i, one in was.villagers {
-      @villagers[i].outbox
-        == with_arrivals(added(one.outbox, last.text), one.name, was.roll(), finished)
-    }
-}
-
 fn Village.end_game(edit self, finished: Game, take report: Text, now: MonotonicTime) {
   claim @play is none and @has_reported(old self, finished, now)
 
@@ -151,5 +140,40 @@ fn Village.announce_watchers(edit self, finished: Game) {
     invariant all_hear_of_watchers(old @villagers, @villagers, names[..done], finished)
 
     if not finished.has_player(name) { @tell_others(name, "{name} arrives.") }
+  }
+}
+
+// Everyone hears the report, and then of each other watcher. The report is kept without those.
+spec fn Village.has_reported(self, was: Village, finished: Game, now: MonotonicTime) -> Bool {
+  @last_report is some(last)
+    and last.sent_at == now
+    and @villagers.size == was.villagers.size
+    and every i, one in was.villagers {
+      @villagers[i].outbox
+        == with_arrivals(added(one.outbox, last.text), one.name, was.roll(), finished)
+    }
+}
+
+// Adds the arrival of each of these people in turn, apart from the players and the listener.
+spec fn with_arrivals(outbox: Outbox, listener: Name, names: [Name], finished: Game) -> Outbox {
+  name = names.last() else return outbox
+  earlier = with_arrivals(outbox, listener, names[..names.size - 1], finished)
+  if name == listener or finished.is_playing(name) {
+    earlier
+  } else {
+    added(earlier, "{name} arrives.")
+  }
+}
+
+// The burst has ended the secrets by now, so this needs no lemma in village_changes.stet.
+spec fn all_hear_of_watchers(
+  before: [Villager],
+  after: [Villager],
+  names: [Name],
+  finished: Game,
+) -> Bool {
+  after.size == before.size and every i, was in before {
+    after[i].is_same_but_for_news(was)
+      and after[i].outbox == with_arrivals(was.outbox, was.name, names, finished)
   }
 }
