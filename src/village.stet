@@ -1,5 +1,6 @@
 // The people and computers in one village, the game that they're playing, and what each of them is
-// told.
+// told. This file has the village's state, the rules that all of its methods keep, and `act`, where
+// a villager's commands come in. Each subject has a part of its own.
 part village_changes
 part village_computers
 part village_joining
