@@ -352,7 +352,6 @@ pub fn waiting_keeps_secrets(
   claim result
 
   proof if one.play is some(a) and other.play is some(b) and a.game.player_to_move() is some(name) {
-    views_agree(a.game, b.game, viewer)
     game.passing_looks_alike(a.game, b.game, viewer, name)
   }
 
