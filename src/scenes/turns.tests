@@ -1,9 +1,10 @@
 // Starting a game, taking turns, and running out of time.
 import tasks
-import server/scenarios { wait, write_bytes }
+import server/scenarios { close, wait, write_bytes }
 import ../main { with_server }
 import ../replies {
-  eye_in, greeting, no_place, not_your_turn, play_again, report_in, suspects_in, your_turn,
+  eye_in, greeting, moves_by, no_place, not_your_turn, play_again, report_in, suspects_in,
+  your_turn,
 }
 import ./clients { gather, receive, send, start_game }
 
@@ -24,6 +25,16 @@ test "two players take their turns, get the same report, and play again" with sc
     expect ending.contains("net 1 ({first.name}, wide, C3-F7, height 1) takes ")
     expect receive(first.name) == ending
     expect send(first.name, "start\n").starts_with("A waterspout is coming!")
+  })
+}
+
+test "README.md's first game runs as shown, in deal after deal" with scenarios {
+  with_server(() => {
+    for _ in 0..100 {
+      heard = send("ann", "join cove ann\nstart\nnet C3 F6 wide\nnet G4 H6 small 1\npass\nquit\n")
+      expect moves_by("ann", heard) == 2 and heard.ends_with("ann passes.\n{report_in(heard)}")
+      close("ann")
+    }
   })
 }
 
