@@ -1,5 +1,4 @@
 // What the clients in a scene can do.
-import arrays
 import server/scenarios { Checkpoint, checkpoint, close, wait, write_bytes }
 import ../replies { rejoin_line, your_turn }
 
@@ -20,11 +19,12 @@ pub fn wait_until(since: Checkpoint, elapsed: Duration) {
 
 // These people join the village in turn, and read the news of each other's arrival.
 pub fn gather<n>(names: [Str; n], village: Str = "cove") -> [Player; n] {
-  players = arrays.map(names, name => {
+  var players = [Player { name: "", rejoin_line: "" }; n]
+  for i, name in names {
     heard = send(name, "join {village} {name}\n")
     expect heard.contains("Welcome")
-    Player { name, rejoin_line: rejoin_line(heard) }
-  })
+    players[i] = Player { name, rejoin_line: rejoin_line(heard) }
+  }
 
   for name in names[..n - 1] { _ = receive(name) }
   players
