@@ -37,8 +37,8 @@ These are the ones that neither SPEC.md nor README.md gives.
   key, and `rejoin` and `look` don't say so.
 - Watchers and those with held seats count as people, and so keep a village alive.
 - Someone who joins under the name of a player who left is a watcher too. Nobody is told when a watcher
-  leaves during a game. However it ends, those who are still there are announced in the order that they
-  joined. Those lines aren't part of the report that `rejoin` shows.
+  comes or goes during a game. However it ends, those who are still there are announced in the order that
+  they joined. Those lines aren't part of the report that `rejoin` shows.
 
 ### The game
 - The order of play is the same in each round.

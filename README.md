@@ -137,13 +137,14 @@ whom it tells. They don't rule out an internal error, which undoes the change th
   or anyone else's clue, beyond your own clue and what the others do and say. The proof says nothing
   of how long a reply takes.
 - **Watchers.** Until the report, nothing that a watcher or an outsider asks of a village changes its
-  game, or what a player is told.
+  game, or what a player is told. They can still slow or fill the server.
 - **Passwords and keys.** A newcomer gets in exactly when they have the right password, a free name and
   a place. A `rejoin` works exactly when it has that villager's key, and they haven't been cut off for
   60 seconds. Nothing else gives their place to another connection.
 - **Talk.** A message is one line of plain characters that begins with its speaker's name. It's told to
   everyone in its village, except that players don't hear a watcher, and to nobody in another. A
-  well-formed one is refused exactly when its speaker has been heard five times in ten seconds.
+  well-formed one is refused exactly when its speaker has been heard five times in the past ten seconds,
+  and since they joined.
 - **Computers.** A computer's net is always legal. Given the same luck, it picks the same move whatever
   the spout and the others' clues are. No key gets its place.
 
